@@ -1,0 +1,118 @@
+// The days on which something happens: a date in each year or days of the week, within seasons.
+import time { Date }
+import ./dates { DateRule, Weekday }
+
+// A run of days, which includes both its ends.
+pub data Span { first: Date, last: Date }
+
+pub fn Span.has(self, date: Date) -> Bool { @first <= date <= @last }
+
+pub fn whole_years(first: time.Year, last: time.Year) -> Span {
+  Span {
+    first: Date { year: first, month: 1, day: 1 },
+    last: Date { year: last, month: 12, day: 31 },
+  }
+}
+
+// The years whose anchors can put a date in the span. A shift and then a search for a weekday can
+// together cross two new years.
+fn Span.anchor_years(self) -> List<time.Year> {
+  var years = List<time.Year>()
+  for year in @first.year - 2..=@last.year + 2 { years.push(year) }
+  years
+}
+
+pub type Season { first: DateRule, last: DateRule, crosses_new_year: Bool }
+
+// A season runs into the next year only if its end always comes before its start. One that an early
+// Easter squeezes out, such as 9 February to Shrove Tuesday, is empty that year, not a year long.
+pub fn Season.new(first: DateRule, last: DateRule) -> Season {
+  // These years have every date of Easter, and every way that a year's weekdays can fall.
+  for year in 2000..2400 {
+    if first.for_year(year) is some(start) and last.for_year(year) is some(end) and start <= end {
+      return Season { first, last, crosses_new_year: false }
+    }
+  }
+
+  Season { first, last, crosses_new_year: true }
+}
+
+// The run of the season that's counted from this year.
+fn Season.run(self, year: time.Year) -> Span? {
+  last_year = if @last.anchor is :once(date) {
+    date.year
+  } else if @crosses_new_year {
+    year + 1
+  } else {
+    year
+  }
+
+  Span { first: try @first.for_year(year), last: try @last.for_year(last_year) }
+}
+
+// Includes every run of the season that touches the span.
+fn Season.runs_near(self, span: Span) -> List<Span> {
+  years: List<time.Year> = if @first.anchor is :once(date) {
+    [date.year]
+  } else {
+    whole_years(span.first.year - 1, span.last.year).anchor_years()
+  }
+
+  years.filter_map(year => @run(year))
+}
+
+pub table Ordinal | number: Int? {
+  first           | 1
+  second          | 2
+  third           | 3
+  fourth          | 4
+  fifth           | 5
+  last            | none
+}
+
+// Whether the date is, say, the second Sunday of its month.
+fn Ordinal.matches(self, date: Date) -> Bool {
+  if @number is some(number) {
+    (date.day + 6) / 7 == number
+  } else {
+    date.day + 7 > time.days_in_month(date.year, date.month)
+  }
+}
+
+pub type Days =
+  | yearly(DateRule)
+  | weekly(List<Weekday>)
+  | monthly(weeks: List<Ordinal>, weekday: Weekday)
+
+// If `within` is empty, the schedule runs all year.
+pub data Schedule { days: Days, within: List<Season> = [], except: List<Season> = [] }
+
+// `counted_from` is the year of the anchor, for something that happens once a year.
+pub data Occurrence { date: Date, counted_from: time.Year? = none }
+
+// The occurrences are in order of date.
+pub fn Schedule.occurrences(self, span: Span) -> List<Occurrence> {
+  within = @within.flat_map(season => season.runs_near(span))
+  except = @except.flat_map(season => season.runs_near(span))
+  @days.occurrences(span).filter(found => {
+    is_in_season = @within.is_empty() or within.any(run => run.has(found.date))
+    is_in_season and not except.any(run => run.has(found.date))
+  })
+}
+
+fn Days.occurrences(self, span: Span) -> List<Occurrence> {
+  match self {
+    :yearly(rule) => span.anchor_years().filter_map(year => {
+      date = try rule.for_year(year)
+      if span.has(date) { Occurrence { date, counted_from: year } } else { none }
+    })
+    :weekly(weekdays) => span.days_where(date => weekdays.has(dates.weekday_of(date)))
+    :monthly(weeks, weekday) => span.days_where(date => {
+      dates.weekday_of(date) == weekday and weeks.any(week => week.matches(date))
+    })
+  }
+}
+
+fn Span.days_where(self, is_wanted: fn(Date) -> Bool) -> List<Occurrence> {
+  @first.through(@last).filter(is_wanted).map(date => Occurrence { date })
+}

@@ -1,0 +1,78 @@
+fn fixed(month: time.Month, day: time.Day) -> DateRule { DateRule { anchor: :yearly(month, day) } }
+fn from_easter(shift: dates.Shift) -> DateRule { DateRule { anchor: :easter, shift } }
+
+fn once(year: time.Year, month: time.Month, day: time.Day) -> DateRule {
+  DateRule { anchor: :once(Date { year, month, day }) }
+}
+
+// The days in the year, each as month/day.
+fn days_in(year: time.Year, schedule: Schedule) -> Text {
+  found = schedule.occurrences(whole_years(year, year))
+  found.map(it => "{it.date.month}/{it.date.day}").join(" ")
+}
+
+fn sundays_in(season: Season) -> Schedule {
+  Schedule { days: :weekly([:sunday]), within: [season] }
+}
+
+test "a season includes both its ends, and exceptions are taken out" {
+  lent = Season.new(from_easter(-42), from_easter(-7))
+  expect days_in(2028, sundays_in(lent)) == "3/5 3/12 3/19 3/26 4/2 4/9"
+
+  mothering_sunday = Season.new(from_easter(-21), from_easter(-21))
+  expect days_in(2028, Schedule { ..sundays_in(lent), except: [mothering_sunday] })
+    == "3/5 3/12 3/19 4/2 4/9"
+}
+
+test "a season that crosses the new year covers both ends of a year" {
+  expect days_in(2028, sundays_in(Season.new(fixed(12, 25), fixed(1, 9)))) == "1/2 1/9 12/31"
+}
+
+test "a season that an early Easter squeezes out is empty" {
+  before_lent = sundays_in(Season.new(fixed(2, 9), from_easter(-47)))
+  expect days_in(2028, before_lent) == "2/13 2/20 2/27"
+  expect days_in(2008, before_lent) == ""
+  expect days_in(2009, before_lent) == "2/15 2/22"
+}
+
+test "a season with years runs once, however long it is" {
+  repairs = sundays_in(Season.new(once(2020, 7, 1), once(2028, 1, 10)))
+  expect days_in(2028, repairs) == "1/2 1/9"
+  expect days_in(2029, repairs) == ""
+}
+
+test "weeks of the month" {
+  expect days_in(2028, Schedule { days: :monthly([:fifth], :tuesday) }) == "2/29 5/30 8/29 10/31"
+
+  spring = Season.new(fixed(2, 1), fixed(3, 31))
+  expect days_in(2028, Schedule { days: :monthly([:first, :last], :tuesday), within: [spring] })
+    == "2/1 2/29 3/7 3/28"
+}
+
+test "a yearly date can miss a year, or fall in one twice" {
+  rule = DateRule { anchor: :yearly(12, 25), shift: 1, weekday: :sunday }
+  expect days_in(2033, Schedule { days: :yearly(rule) }) == ""
+
+  found = Schedule { days: :yearly(rule) }.occurrences(whole_years(2034, 2034))
+  expect found.map(it => "{it.date} of {it.counted_from else 0}").join(", ")
+    == "2034-01-01 of 2033, 2034-12-31 of 2034"
+}
+
+test "a year's days don't depend on how many years are asked for" (
+  first: DateRule,
+  last: DateRule,
+  is_weekly: Bool,
+  after_2000: u8,
+) {
+  // Dates with a year of their own don't come round, and have their own test above.
+  if first.anchor is :once(_) or last.anchor is :once(_) { return }
+  year = 2000 + Int(after_2000)
+  schedule = if is_weekly {
+    sundays_in(Season.new(first, last))
+  } else {
+    Schedule { days: :yearly(first) }
+  }
+
+  expect schedule.occurrences(whole_years(year, year))
+    == schedule.occurrences(whole_years(year - 5, year + 5)).filter(it => it.date.year == year)
+}
