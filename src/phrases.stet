@@ -1,0 +1,191 @@
+// Reads dates, seasons and days of the week, as a person types them.
+import time { Date }
+import unicode
+import ./dates { Anchor, DateRule, Weekday }
+import ./schedule { Days, Ordinal, Season }
+
+// What's wrong with a line, in words for the person who typed it.
+pub data Mistake { message: Text }
+
+pub fn mistake(message: Str) -> Mistake { Mistake { message } }
+
+// Phrases ignore case and spacing, and take a word processor's dashes for a minus.
+fn normalize(phrase: Str) -> Text {
+  plain = phrase.lower_ascii().replace("–", "-").replace("−", "-")
+  unicode.words(plain.replace("+", " + ").replace("-", " - ")).join(" ")
+}
+
+// A name may be cut down to its first three letters or more.
+fn abbreviates(word: Str, name: Str) -> Bool {
+  word.size >= 3 and name.lower_ascii().starts_with(word)
+}
+
+fn weekday_named(word: Str) -> Weekday? {
+  Weekday.all.first_where(weekday => abbreviates(word, "{weekday.title}s"))
+}
+
+fn month_named(word: Str) -> time.Month? {
+  time.Month.of(1 + (try time.month_names.find_where(name => abbreviates(word, name))))
+}
+
+// Reads "3", "3rd" or "third".
+fn position(word: Str) -> Int? {
+  if Ordinal.from_name(word) is some(ordinal) { return ordinal.number }
+  digits = word.bytes.find_where(byte => not byte.is_digit()) else word.size
+  if word.bytes[digits..].utf8() is not some("" | "st" | "nd" | "rd" | "th") { return none }
+  word.bytes[..digits].parse_digits(10)
+}
+
+fn ordinal_named(word: Str) -> Ordinal? {
+  if word == "last" { return :last }
+  number = try position(word)
+  Ordinal.all.first_where(ordinal => ordinal.number == number)
+}
+
+// A date whose shift hasn't been checked against its limit yet.
+data Counted { anchor: Anchor, shift: i128 = 0, weekday: Weekday? = none }
+
+pub fn read_date(phrase: Str) -> DateRule {
+  text = normalize(phrase)
+  words = text.words().list()
+  counted = plain_date(words)
+    else weekday_of_month(words)
+    else weekday_near_date(words)
+    else fail mistake(
+      "\"{phrase}\" isn't a date like 25 Dec, Easter + 49, Sunday after 6 Jan or last Sunday of Oct"
+    )
+  shift = dates.Shift.of(counted.shift)
+    else fail mistake("\"{phrase}\" counts more than {dates.max_shift} days")
+  DateRule { anchor: counted.anchor, shift, weekday: counted.weekday }
+}
+
+// "25 Dec", "17 Jun 2028" or "Easter - 46"
+fn plain_date(words: [Str]) -> Counted? {
+  if words is [.., sign, digits] and sign is "+" | "-" {
+    days = i128(try digits.parse_digits(10))
+    anchor = try anchor_named(words[..words.size - 2])
+    return Counted { anchor, shift: if sign == "+" { days } else { -days } }
+  }
+
+  Counted { anchor: try anchor_named(words) }
+}
+
+fn anchor_named(words: [Str]) -> Anchor? {
+  match words {
+    ["easter"] => :easter
+    [first, second] => {
+      // A leap year has every day that can come round.
+      date = try date_in_year(first, second, 2000)
+      :yearly(date.month, date.day)
+    }
+    [first, second, digits] => {
+      year = try dates.Year.of(try digits.parse_digits(10))
+      :once(try date_in_year(first, second, year))
+    }
+    else => none
+  }
+}
+
+// The day and the month may come in either order.
+fn date_in_year(first: Str, second: Str, year: Int) -> Date? {
+  if month_named(first) is some(month) { return Date.of(year, month, try position(second)) }
+  Date.of(year, try month_named(second), try position(first))
+}
+
+// "second Sunday of May". There's no fifth, since most years wouldn't have it.
+fn weekday_of_month(words: [Str]) -> Counted? {
+  [week, day, "of" | "in", month_word] = words else return none
+  weekday = try weekday_named(day)
+  month = try month_named(month_word)
+  match (try ordinal_named(week)).number {
+    none => Counted { anchor: :month_end(month), shift: -6, weekday }
+    some(5) => none
+    some(number) => Counted { anchor: :yearly(month, 1), shift: 7 * (number - 1), weekday }
+  }
+}
+
+// "Sunday after 6 Jan", "fourth Sunday before 25 Dec" or "Sunday nearest 30 Nov"
+fn weekday_near_date(words: [Str]) -> Counted? {
+  number = position(try words.first())
+  rest = if number is none { words } else { words[1..] }
+  weekday = try weekday_named(try rest.first())
+  if number == 0 { return none }
+  extra_days = 7 * (i128(number else 1) - 1)
+  (shift, date_words) = match rest {
+    [_, "after", ..] => (1 + extra_days, rest[2..])
+    [_, "before", ..] => (-7 - extra_days, rest[2..])
+    [_, "on", "or", "after", ..] => (extra_days, rest[4..])
+    [_, "on", "or", "before", ..] => (-6 - extra_days, rest[4..])
+    [_, "nearest", ..] if number is none => (i128(-3), rest[2..])
+    else => return none
+  }
+
+  date = try plain_date(date_words)
+  Counted { anchor: date.anchor, shift: date.shift + shift, weekday }
+}
+
+// Reads "1 Jun to 31 Aug", or a single date as a season of one day.
+pub fn read_season(phrase: Str) -> Season {
+  text = phrase.lower_ascii()
+  (first_text, some(last_text)) = text.cut_text(" to ") else {
+    date = read_date(phrase)
+    return Season.new(date, date)
+  }
+
+  first = read_date(phrase[..first_text.size])
+  last = read_date(phrase[phrase.size - last_text.size..])
+  if first.anchor is :yearly(2, 29) or last.anchor is :yearly(2, 29) {
+    fail mistake("most years have no 29 February, so for the end of that month write 1 Mar - 1")
+  }
+
+  match (first.anchor, last.anchor) {
+    (:once(start), :once(end)) => {
+      if first.for_year(start.year) is some(from)
+          and last.for_year(end.year) is some(to)
+          and from > to {
+        fail mistake("\"{phrase}\" ends before it begins")
+      }
+    }
+    (:once(_), _) | (_, :once(_)) =>
+      fail mistake("\"{phrase}\" needs a year at both ends or neither")
+    else => {}
+  }
+
+  Season.new(first, last)
+}
+
+// Reads what follows "every": "day", "Sunday", "Mon to Wed, Sat" or "first Friday of the month".
+pub fn read_repeat(phrase: Str) -> Days {
+  text = normalize(phrase.replace(",", " , ")).replace(" and ", " , ")
+  days = if text.strip_suffix(" of the month") is some(rest) { monthly(rest) } else { weekly(text) }
+  days else fail mistake(
+    "\"every {phrase}\" isn't like every Sunday, every Mon to Fri or every first Friday of the month"
+  )
+}
+
+fn weekly(text: Str) -> Days? {
+  var weekdays = List<Weekday>()
+  for part in text.split(',') {
+    words = part.words().list()
+    (first, last) = match words {
+      ["day"] => (Weekday.monday, Weekday.sunday)
+      [day] => (try weekday_named(day), try weekday_named(day))
+      [first_day, "to" | "-", last_day] =>
+        (try weekday_named(first_day), try weekday_named(last_day))
+      else => return none
+    }
+
+    for step in 0..=(Int(last) - Int(first)).floor_mod(7) {
+      weekdays.push_unique(Weekday.all[(Int(first) + step) % 7])
+    }
+  }
+
+  :weekly(weekdays)
+}
+
+fn monthly(text: Str) -> Days? {
+  (ordinals, day) = text.cut_last(' ')
+  var weeks = List<Ordinal>()
+  for part in ordinals.split(',') { weeks.push(try ordinal_named(part.trim())) }
+  :monthly(weeks, try weekday_named(try day))
+}

@@ -1,0 +1,78 @@
+// The date in 2028, when Easter is on 16 April, or else the mistake.
+fn date_of(phrase: Str) -> Text {
+  rule = read_date(phrase) catch e { return e.message }
+  if rule.for_year(2028) is some(date) { "{date}" } else { "none" }
+}
+
+test "fixed dates" {
+  expect date_of(each("25 Dec", "25th  DECEMBER", "Dec 25", "25 Dec 2028")) == "2028-12-25"
+  expect date_of("25 Dec 2027") == "none"
+  expect date_of("29 Feb") == "2028-02-29"
+  expect date_of("1 Mar - 1") == "2028-02-29"
+}
+
+test "dates counted from Easter" {
+  expect date_of("Easter") == "2028-04-16"
+  expect date_of(each("easter+49", "Easter + 49", "7th Sunday after Easter")) == "2028-06-04"
+  expect date_of(each("Easter-46", "Easter – 46", "Wednesday before Easter - 42")) == "2028-03-01"
+}
+
+test "weekdays near a date" {
+  // 1 October 2028 is a Sunday.
+  expect date_of("Sunday after 1 Oct") == "2028-10-08"
+  expect date_of("Sunday before 1 Oct") == "2028-09-24"
+  expect date_of(each("Sun on or after 1 Oct", "Sun on or before 1 Oct")) == "2028-10-01"
+  expect date_of(each("Sun on or after 25 Sep", "Sun on or before 7 Oct")) == "2028-10-01"
+  expect date_of(each("Sunday nearest 28 Sept", "Sunday nearest 4 Oct")) == "2028-10-01"
+  expect date_of("fourth Sunday before 25 Dec") == "2028-12-03"
+}
+
+test "weekdays of a month" {
+  expect date_of("first Sunday of Oct") == "2028-10-01"
+  expect date_of("4th Saturday in October") == "2028-10-28"
+  expect date_of("last Tuesday of Oct") == "2028-10-31"
+  expect date_of("last Wednesday of Oct") == "2028-10-25"
+}
+
+test "what isn't a date is refused" {
+  phrase = each(
+    "",
+    "30 Feb",
+    "29 Feb 2027",
+    "1 Ma",
+    "25 Dec 28",
+    "Easter +",
+    "Easter 49",
+    "Sunday",
+    "3é Dec",
+    "fifth Sunday of May",
+    "0th Sunday after Easter",
+    "second Sunday nearest 1 May",
+  )
+  expect date_of(phrase).contains("isn't a date")
+}
+
+test "a date can't be counted for more than a year" {
+  expect date_of("Easter + 365") == "2029-04-16"
+  phrase = each("Easter + 366", "9223372036854775807th Sunday after Easter + 9223372036854775807")
+  expect date_of(phrase).contains("counts more than 365 days")
+}
+
+test "a season has two ends, or is one day" {
+  expect read_season("1 Jun TO Easter") == Season.new(read_date("1 Jun"), read_date("Easter"))
+  expect read_season("29 Feb") == Season.new(read_date("29 Feb"), read_date("29 Feb"))
+  expect read_season(
+    each("1 Dec to 29 Feb", "1 Jun 2028 to 1 Jul", "2 Jun 2028 to 1 Jun 2028")
+  ) fails Mistake { .. }
+}
+
+test "days of the week" {
+  expect read_repeat(each("Sunday", "sundays", "Sun, Sun")) == :weekly([:sunday])
+  expect read_repeat("Tues,Thurs and Sat") == :weekly([:tuesday, :thursday, :saturday])
+  expect read_repeat(each("Sat to Mon", "Sat-Mon")) == :weekly([:saturday, :sunday, :monday])
+  expect read_repeat("day") == read_repeat("Monday to Sunday")
+  expect read_repeat("2nd and last Friday of the month") == :monthly([:second, :last], :friday)
+  expect read_repeat(
+    each("", "Su", "Mon,", "second Sunday", "6th Sunday of the month")
+  ) fails Mistake { .. }
+}
