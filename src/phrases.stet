@@ -1,7 +1,8 @@
-// Reads dates, seasons and days of the week, as a person types them.
+// Reads dates, seasons, days of the week and times, as a person types them.
 import time { Date }
 import unicode
 import ./dates { Anchor, DateRule, Weekday }
+import ./parish { ClockTime, Times }
 import ./schedule { Days, Ordinal, Season }
 
 // What's wrong with a line, in words for the person who typed it.
@@ -188,4 +189,28 @@ fn monthly(text: Str) -> Days? {
   var weeks = List<Ordinal>()
   for part in ordinals.split(',') { weeks.push(try ordinal_named(part.trim())) }
   :monthly(weeks, try weekday_named(try day))
+}
+
+// Reads "10:30" or "10:30-11:45".
+pub fn read_times(phrase: Str) -> Times {
+  text = normalize(phrase)
+  times = times_named(text.words().list())
+    else fail mistake("\"{phrase}\" isn't a time on the 24-hour clock, like 18:30 or 9:00-10:15")
+  if times.end == times.start { fail mistake("\"{phrase}\" ends when it begins") }
+  times
+}
+
+fn times_named(words: [Str]) -> Times? {
+  match words {
+    [start] => Times { start: try clock_time(start) }
+    [start, "-" | "to", end] => Times { start: try clock_time(start), end: try clock_time(end) }
+    else => none
+  }
+}
+
+fn clock_time(word: Str) -> ClockTime? {
+  (hour_digits, some(minute_digits)) = word.cut(':') else return none
+  hour = try time.Hour.of(try hour_digits.parse_digits(10))
+  minute = try time.MinuteOrSecond.of(try minute_digits.parse_digits(10))
+  if minute_digits.size == 2 { hour * 60 + minute } else { none }
 }

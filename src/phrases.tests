@@ -76,3 +76,13 @@ test "days of the week" {
     each("", "Su", "Mon,", "second Sunday", "6th Sunday of the month")
   ) fails Mistake { .. }
 }
+
+test "times" {
+  expect "{read_times("9:05")}" == "09:05"
+  expect "{read_times(each("0:00-23:59", "00:00 to 23:59", "0:00–23:59"))}" == "00:00–23:59"
+  expect read_times("9:05").minutes() == 60
+  expect read_times("23:30-0:45").minutes() == 75
+  expect read_times(
+    each("9", "9:5", "9:60", "24:00", "6:30pm", "9:00-", "9:00-9:00")
+  ) fails Mistake { .. }
+}
