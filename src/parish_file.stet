@@ -1,0 +1,195 @@
+// Reads the file of typed lines. README.md describes them.
+import tzdata
+import unicode
+import ./fields { Fields }
+import ./parish { Label, Observance, Parish, Rank, ScheduledService, Service }
+import ./phrases { mistake }
+import ./schedule { Days, Schedule, Season }
+
+pub data LineMistake { line: Int, message: Text }
+
+// Every line that has to be mended, in order.
+pub data Mistakes { lines: List<LineMistake> }
+
+// What an indented line would belong to.
+type Parent = nothing | observance(Size) | unreadable
+
+type Reader { parish: Parish, seasons: Map<Text, Season> = Map(), parent: Parent = :nothing }
+
+type Line { number: Int, bytes: [u8] }
+
+pub fn read(contents: [u8]) -> Parish {
+  var lines = List<Line>()
+  for index, bytes in (contents.strip_prefix("\u{feff}") else contents).lines() {
+    text = bytes.utf8_lossy()
+    if not (unicode.trim(text).is_empty() or unicode.trim(text).starts_with("#")) {
+      lines.push(Line { number: index + 1, bytes })
+    }
+  }
+
+  first = lines.first() else fail one_mistake(1, parish_line_is_first)
+  heading = read_heading(first) catch e { fail one_mistake(first.number, e.message) }
+  var reader = Reader { parish: heading }, mistakes = List<LineMistake>()
+  for line in lines[1..] {
+    reader.add(line) catch e {
+      mistakes.push(LineMistake { line: line.number, message: e.message })
+    }
+  }
+
+  if not mistakes.is_empty() { fail Mistakes { lines: mistakes } }
+  reader.parish
+}
+
+fn one_mistake(line: Int, message: Str) -> Mistakes {
+  Mistakes { lines: [LineMistake { line, message }] }
+}
+
+fn Line.fields(self) -> Fields {
+  Fields.read(@bytes.utf8() else fail mistake("it isn't UTF-8, so save the file again as UTF-8"))
+}
+
+fn Line.is_indented(self) -> Bool {
+  @bytes.decode_char(0) is some((first, _)) and first.is_space()
+}
+
+const parish_line_is_first = "the file has to begin with a line like: parish St Anne's | id stannes.example | zone Europe/London"
+
+fn read_heading(line: Line) -> Parish {
+  fields = line.fields()
+  if fields.kind != "parish" { fail mistake(parish_line_is_first) }
+  fields.allow_only(["id", "zone", "at"])
+  id = unicode.name_key(fields.required("id", "id stannes.example"))
+  zone_name = fields.required("zone", "zone Europe/London")
+  zone = tzdata.load(zone_name)
+    else fail mistake("\"{zone_name}\" isn't a time zone like Europe/London or America/Chicago")
+  Parish { name: fields.name, id, zone, place: fields.value("at") }
+}
+
+fn Reader.add(edit self, line: Line) {
+  if line.is_indented() { return @add_own_service(line) }
+
+  // If this line has a mistake, the ones under it aren't blamed for having no observance.
+  @parent = :unreadable
+  fields = line.fields()
+  match fields.kind {
+    "rank" => @add_rank(fields)
+    "season" => @add_season(fields)
+    "observance" => @add_observance(line.number, fields)
+    "service" => @add_service(line.number, fields)
+    "parish" => fail mistake("a file has only one parish line")
+    else => fail mistake("a line has to begin with rank, season, observance or service")
+  }
+
+  @parent = if fields.kind == "observance" {
+    :observance(@parish.observances.size - 1)
+  } else {
+    :nothing
+  }
+}
+
+fn Reader.add_rank(edit self, fields: Fields) {
+  fields.allow_only(["moves"])
+  if @find_rank(fields.name) is not none {
+    fail mistake("there's already a rank \"{fields.name}\"")
+  }
+
+  @parish.ranks.push(Rank { name: fields.name, moves: fields.flag("moves") })
+}
+
+fn Reader.add_season(edit self, fields: Fields) {
+  fields.allow_only(["from"])
+  key = unicode.name_key(fields.name)
+  if @seasons.has(key) { fail mistake("there's already a season \"{fields.name}\"") }
+  if key.has(',') or as_dates(key) is not none {
+    fail mistake("a season's name can't have a comma in it, or be a date, as \"Easter\" is")
+  }
+
+  phrase = fields.required("from", "from 1 Jun to 31 Aug")
+  if not phrase.lower_ascii().contains(" to ") {
+    fail mistake("a season needs an end, as in | from 1 Jun to 31 Aug")
+  }
+
+  @seasons[key] = phrases.read_season(phrase)
+}
+
+fn as_dates(phrase: Str) -> Season? {
+  phrases.read_season(phrase) catch _ { none }
+}
+
+fn Reader.add_observance(edit self, line: Int, fields: Fields) {
+  fields.allow_only(["on", "every", "in", "except", "rank", "note", "id", "unlisted"])
+  observance = Observance {
+    label: read_label(line, fields),
+    schedule: @read_schedule(fields),
+    rank: @rank_named(fields.required("rank", "rank Festival")),
+    is_listed: not fields.flag("unlisted"),
+  }
+
+  @parish.observances.push(observance)
+}
+
+fn Reader.add_service(edit self, line: Int, fields: Fields) {
+  fields.allow_only(["on", "every", "in", "except", "time", "rank", "at", "note", "id"])
+  scheduled = ScheduledService {
+    service: read_service(line, fields),
+    schedule: @read_schedule(fields),
+    rank: if fields.value("rank") is some(name) { @rank_named(name) } else { none },
+  }
+
+  @parish.services.push(scheduled)
+}
+
+fn Reader.add_own_service(edit self, line: Line) {
+  fields = line.fields()
+  if fields.kind != "service" or @parent is :nothing {
+    fail mistake("only a service can be indented, and only under its observance")
+  }
+
+  fields.allow_only(["time", "at", "note", "id"])
+  service = read_service(line.number, fields)
+  if @parent is :observance(index) { @parish.observances[index].services.push(service) }
+}
+
+fn read_label(line: Int, fields: Fields) -> Label {
+  id = unicode.name_key(fields.value("id") else fields.name)
+  Label { line, name: fields.name, id, note: fields.value("note") }
+}
+
+fn read_service(line: Int, fields: Fields) -> Service {
+  Service {
+    label: read_label(line, fields),
+    times: phrases.read_times(fields.required("time", "10:30")),
+    place: fields.value("at"),
+  }
+}
+
+fn Reader.read_schedule(self, fields: Fields) -> Schedule {
+  days: Days = match (fields.value("on"), fields.value("every")) {
+    (some(date), none) => :yearly(phrases.read_date(date))
+    (none, some(repeat)) => phrases.read_repeat(repeat)
+    else => fail mistake("it needs either a date, as in | on 25 Dec, or days, as in | every Sunday")
+  }
+
+  Schedule { days, within: @read_seasons(fields, "in"), except: @read_seasons(fields, "except") }
+}
+
+fn Reader.read_seasons(self, fields: Fields, word: Str) -> List<Season> {
+  list = fields.value(word) else return []
+  list.split(',').map(part => @read_season(part.trim()))
+}
+
+fn Reader.read_season(self, phrase: Str) -> Season {
+  if @seasons.get(unicode.name_key(phrase)) is some(season) { return season }
+  phrases.read_season(phrase) catch e {
+    fail mistake("no season above is called \"{phrase}\", and {e.message}")
+  }
+}
+
+fn Reader.find_rank(self, name: Str) -> Size? {
+  key = unicode.name_key(name)
+  @parish.ranks.find_where(rank => unicode.name_key(rank.name) == key)
+}
+
+fn Reader.rank_named(self, name: Str) -> Size {
+  @find_rank(name) else fail mistake("no rank above is called \"{name}\"")
+}

@@ -1,0 +1,91 @@
+const heading = "parish St Anne's | id stannes.example | zone Europe/London\n"
+
+fn mistakes_in(contents: [u8]) -> Text {
+  _ = read(contents) catch e {
+    return e.lines.map(it => "{it.line}: {it.message}").join("\n")
+  }
+
+  ""
+}
+
+test "every kind of line is read" {
+  parish = read(
+    heading + """
+      # A comment, and then a blank line.
+
+      rank Principal Feast | moves
+      rank Sunday
+      season Summer | from 1 Jun to 31 Aug
+      observance Christmas Day | on 25 Dec | rank principal feast | note All welcome
+        service Eucharist | 10:00-11:15 | at The Hall
+      service Evensong | 18:00 | every Sunday | in summer | except 1 Aug to 7 Aug, Easter + 49 | rank Sunday | id Late
+      """
+  )
+
+  expect parish.name == "St Anne's"
+  expect parish.ranks
+    == [Rank { name: "Principal Feast", moves: true }, Rank { name: "Sunday", moves: false }]
+
+  christmas = parish.observances[0]
+  expect christmas.label
+    == Label { line: 7, name: "Christmas Day", id: "christmas day", note: "All welcome" }
+  expect christmas.rank == 0 and christmas.services.size == 1
+  expect christmas.services[0].place == "The Hall"
+
+  evensong = parish.services[0]
+  expect evensong.rank == 1 and evensong.service.label.id == "late"
+  expect evensong.schedule.within == [phrases.read_season("1 Jun to 31 Aug")]
+  expect evensong.schedule.except.size == 2
+}
+
+test "a file saved on Windows is read" {
+  expect read("\u{feff}{heading}rank A\n".replace("\n", "\r\n")).ranks[0].name == "A"
+}
+
+test "the file begins with the parish" {
+  expect mistakes_in(each("", "rank A")) == "1: {parish_line_is_first}"
+  expect mistakes_in("\nparish A | zone UTC") == "2: \"id\" is missing, as in | id stannes.example"
+  expect mistakes_in("parish A | id a | zone London").starts_with("1: \"London\" isn't a time zone")
+}
+
+test "each mistake is reported with its line" {
+  expect mistakes_in(
+    heading + """
+      rank Feast
+      rank FEAST
+        service Mass | 9:00
+      season Easter | from Easter to Easter + 49
+      season Lent | from Easter - 46
+      observance A | on 1 May | rank Fest
+        service Mass | 9:00
+        service Mass | 9:00 | on 2 May
+      service Mass | 9:00
+      service Mass | every Sunday
+      service Mass | every Sunday | 9:00 | in Lnet
+      servise Mass
+      parish B
+      """
+  ) == """
+    3: there's already a rank "FEAST"
+    5: a season's name can't have a comma in it, or be a date, as "Easter" is
+    6: a season needs an end, as in | from 1 Jun to 31 Aug
+    7: no rank above is called "Fest"
+    9: "on" doesn't belong on this line, which can have: time, at, note, id
+    10: it needs either a date, as in | on 25 Dec, or days, as in | every Sunday
+    11: "time" is missing, as in | 10:30
+    12: no season above is called "Lnet", and "Lnet" isn't a date like 25 Dec, Easter + 49, Sunday after 6 Jan or last Sunday of Oct
+    13: a line has to begin with rank, season, observance or service
+    14: a file has only one parish line
+    """
+}
+
+test "an indented service needs an observance right above it" {
+  lines = "rank A\nobservance B | on 1 May | rank A\nrank C\n\tservice Mass | 9:00"
+  expect mistakes_in(heading + lines)
+    == "5: only a service can be indented, and only under its observance"
+}
+
+test "a line in another encoding is refused" {
+  expect mistakes_in(concat([heading, "rank F", [0xe9], "ile"]))
+    == "2: it isn't UTF-8, so save the file again as UTF-8"
+}
