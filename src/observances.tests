@@ -1,0 +1,57 @@
+import ./samples { parish_with }
+
+// Each observance that's kept in the year, with its day.
+fn kept(year: dates.Year, lines: Str) -> Text {
+  parish = parish_with(lines)
+  placements = place(parish, year)
+  days = placements.year.first.through(placements.year.last)
+  found = days.filter_map(date => {
+    holder = try placements.holder(date)
+    some("{date.month}/{date.day} {holder.observance.label.name}")
+  })
+
+  found.join(", ")
+}
+
+test "a feast in the Triduum waits until after Easter" {
+  lines = """
+    observance Annunciation | on 25 Mar | rank Festival
+    observance Triduum | every day | in Easter - 3 to Easter | rank Principal
+    observance Saint | on 29 Mar | rank Memorial
+    """
+
+  expect kept(2027, lines)
+    == "3/25 Triduum, 3/26 Triduum, 3/27 Triduum, 3/28 Triduum, 3/29 Annunciation"
+}
+
+test "of two that wait, the one that was due first goes first" {
+  lines = """
+    observance Later | on 2 May | rank Festival
+    observance Earlier | on 1 May | rank Festival
+    observance Great | every day | in 1 May to 2 May | rank Principal
+    """
+
+  expect kept(2028, lines) == "5/1 Great, 5/2 Great, 5/3 Earlier, 5/4 Later"
+}
+
+test "a transfer across the new year is in one year only" {
+  lines = """
+    observance Holy Family | on Sunday after 25 Dec | rank Principal
+    observance Sylvester | on 31 Dec | rank Festival
+    observance Naming | on 1 Jan | rank Festival
+    """
+
+  expect kept(2028, lines) == "1/1 Naming, 12/31 Holy Family"
+  expect kept(2029, lines) == "1/1 Naming, 1/2 Sylvester, 12/30 Holy Family, 12/31 Sylvester"
+}
+
+test "the furthest dates in the first and last years cause no panic" {
+  lines = """
+    season Long | from Sunday after 31 Dec + 364 to Sunday after 30 Dec + 364
+    season Wide | from 31 Dec + 365 to Sunday after 1 Jan
+    observance Late | on Sunday after 31 Dec + 364 | rank Festival | except Long, Wide
+    observance Early | on Sunday before 1 Jan - 358 | rank Festival | in Long, Wide
+    """
+
+  _ = kept(each(1583, 9990), lines)
+}
