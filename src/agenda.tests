@@ -1,0 +1,105 @@
+import ./samples { parish_with }
+
+fn agenda_of(lines: Str, year: Int = 2028) -> Agenda {
+  parish = parish_with(lines)
+  draw_up(parish, observances.place(parish, year))
+}
+
+fn events_on(date: Str, lines: Str) -> Text {
+  events = agenda_of(lines).events.filter(event => "{event.date}" == date)
+  shown = events.map(event => {
+    if event.times is some(times) { "{times} {event.label.name}" } else { event.label.name }
+  })
+
+  shown.join(", ")
+}
+
+fn ids(lines: Str, year: Int = 2028) -> List<Uuid> {
+  agenda_of(lines, year).events.map(event => event.id)
+}
+
+// 1 October 2028 is a Sunday.
+const sundays = """
+  service Evensong | every Sunday | 18:00
+  service Mass | every Sunday | 10:00 | rank Sunday
+  """
+
+test "a higher observance's own services replace the ranked ones, and leave the others" {
+  feast = "observance Dedication | on 1 Oct | rank Festival\n  service High Mass | 11:00"
+  expect events_on("2028-10-01", "{sundays}\n{feast}")
+    == "Dedication, 11:00 High Mass, 18:00 Evensong"
+  expect agenda_of("{sundays}\n{feast}").replaced.map(it => "{it.date}") == ["2028-10-01"]
+}
+
+test "an equal or a lower observance replaces no service" {
+  rank = each("Sunday", "Memorial")
+  feast = "observance Harvest | on 1 Oct | rank {rank}\n  service Supper | 19:30"
+  expect events_on("2028-10-01", "{sundays}\n{feast}")
+    == "Harvest, 10:00 Mass, 18:00 Evensong, 19:30 Supper"
+}
+
+test "an observance with no services leaves the usual ones, and can be left unlisted" {
+  feast = "observance Dedication | on 1 Oct | rank Principal"
+  expect events_on("2028-10-01", "{sundays}\n{feast}") == "Dedication, 10:00 Mass, 18:00 Evensong"
+  expect events_on("2028-10-01", "{sundays}\n{feast} | unlisted") == "10:00 Mass, 18:00 Evensong"
+}
+
+const patronal = "observance St Anne | on 26 Jul | rank Festival\n  service Mass | 19:00"
+
+test "a transferred observance takes its services and its identifiers along" {
+  both = "{patronal}\nobservance Great | on 26 Jul | rank Principal | unlisted"
+  expect events_on("2028-07-26", both) == ""
+  expect events_on("2028-07-27", both) == "St Anne, 19:00 Mass"
+  expect ids(both) == ids(patronal)
+}
+
+test "correcting a yearly date, or renaming under the old id, keeps the identifiers" {
+  expect ids(patronal.replace("26 Jul", "Sunday after 27 Jul")) == ids(patronal)
+  expect ids(patronal.replace("St Anne", "Saint Anne | id st anne")) == ids(patronal)
+}
+
+test "each year has identifiers of its own" {
+  lines = "{sundays}\n{patronal}"
+  expect not Set.of(ids(lines, 2028)).has_any(Set.of(ids(lines, 2029)))
+}
+
+fn masses(early: Times, late: Times, is_swapped: Bool) -> List<(Date, Text, Uuid)> {
+  var lines: List<Text> = [
+    "service Mass | every Sunday | {early}",
+    "service Mass | every Sunday | {late} | id late",
+  ]
+
+  if is_swapped { lines.reverse() }
+  events = agenda_of(lines.join("\n")).events.map(it => (it.date, it.label.id, it.id))
+  events.sorted_by(it => (it.0, it.1))
+}
+
+test "identifiers outlast any change of times, and of the order of lines" (
+  early: parish.ClockTime,
+  late: parish.ClockTime,
+  is_swapped: Bool,
+) {
+  expect masses(Times { start: early }, Times { start: late }, is_swapped)
+    == masses(Times { start: 480 }, Times { start: 600, end: 660 }, false)
+}
+
+test "two lines that would share an identifier are refused" {
+  _ = agenda_of("{sundays}\nservice MASS | every day | 8:00") catch e {
+    expect e.lines.map(it => it.line) == [8]
+    expect e.lines[0].message.contains("on 2028-01-02 from the one on line 7")
+    return
+  }
+
+  expect false
+}
+
+test "one name can have different times in different seasons" {
+  lines = """
+    season Summer | from 1 Jun to 31 Aug
+    service Evensong | every Sunday | 18:00 | except Summer
+    service Evensong | every Sunday | 19:00 | in Summer
+    """
+
+  expect events_on("2028-05-28", lines) == "18:00 Evensong"
+  expect events_on("2028-06-04", lines) == "19:00 Evensong"
+}
