@@ -103,7 +103,7 @@ fn identify(parish_id: Str, observance_id: Str, service_id: Str, due: Occurrence
 }
 
 // A service keeps its identifier when its times, place, note or line change, or it's transferred.
-proof fn corrections_keep_the_id(
+pub proof fn corrections_keep_the_id(
   parish: Parish,
   typed: Service,
   corrected: Service,
