@@ -14,7 +14,7 @@ pub fn start_and_end(parish_zone: Zone, date: Date, times: Times) -> (Moment, Mo
   (start, if end > start { end } else { start + length })
 }
 
-fn local_start(date: Date, times: Times) -> LocalTime {
+pub fn local_start(date: Date, times: Times) -> LocalTime {
   LocalTime { date, time: time.TimeOfDay.from_ms_since_midnight(times.start * 60_000) }
 }
 

@@ -1,5 +1,6 @@
 // Turns the text of a parish's file into all that's published for a year. It uses no ports.
 import ./agenda
+import ./clash_note
 import ./dates
 import ./ical
 import ./observances
@@ -13,7 +14,11 @@ pub data EmptyYear {}
 pub fn make(typed: [u8], year: dates.Year, now: Moment) -> List<OutputFile> {
   parish = parish_file.read(typed)
   placements = observances.place(parish, year)
-  events = agenda.draw_up(parish, placements).events
-  if events.is_empty() { fail EmptyYear {} }
-  [OutputFile { name: "{year}.ics", contents: ical.render(parish, year, events, now) }]
+  planned = agenda.draw_up(parish, placements)
+  if planned.events.is_empty() { fail EmptyYear {} }
+  clashes = clash_note.find(parish, placements, planned)
+  [
+    OutputFile { name: "{year}.ics", contents: ical.render(parish, year, planned.events, now) },
+    OutputFile { name: "{year}-clashes.txt", contents: clash_note.render(parish, year, clashes) },
+  ]
 }

@@ -1,0 +1,162 @@
+// Explains every clash of the year to the person who keeps the file.
+import time { Date }
+import unicode
+import ./agenda { Agenda, Event, Replaced }
+import ./clock
+import ./dates { in_words }
+import ./observances { Placement, Placements }
+import ./parish { Label, Parish, Times }
+
+pub data Clash { date: Date, lines: List<Text> }
+
+// In order of date.
+pub fn find(parish: Parish, placements: Placements, agenda: Agenda) -> List<Clash> {
+  var clashes = List<Clash>()
+  for placement in placements.all {
+    is_of_this_year = placements.year.has(placement.due.date)
+      or (placement.kept_on is some(date) and placements.year.has(date))
+    if is_of_this_year and placement.kept_on != placement.due.date {
+      clashes.push(lost_day(parish, placements, placement))
+    }
+  }
+
+  clashes.append(agenda.replaced.map(replaced => replaced_service(parish, placements, replaced)))
+  clashes.append(overlaps(agenda.events))
+  clashes.append(agenda.events.filter_map(event => clock_change(parish, event)))
+  clashes.sort_by(clash => clash.date)
+  clashes
+}
+
+pub fn render(parish: Parish, year: dates.Year, clashes: [Clash]) -> Text {
+  var note = "{parish.name}: {clashes.size.with_noun("clash", "clashes")} in {year}\n"
+  for i, clash in clashes {
+    if i == 0 or clashes[i - 1].date != clash.date { note.add("\n{in_words(clash.date)}\n") }
+    note.add("- {clash.lines.join("\n  ")}\n")
+  }
+
+  note
+}
+
+fn lost_day(parish: Parish, placements: Placements, loser: Placement) -> Clash {
+  fate = if loser.kept_on is some(date) {
+    "is transferred to {in_words(date)}"
+  } else if parish.ranks[loser.observance.rank].moves {
+    "is not kept, since no day is free for it up to the end of {placements.period.last.year}"
+  } else {
+    "is not kept, since its rank doesn't move"
+  }
+
+  winner = holder_of(placements, loser.due.date)
+  reason = if winner.observance.rank < loser.observance.rank {
+    "it ranks higher"
+  } else {
+    "it has the same rank and an earlier line"
+  }
+
+  var lines: List<Text> = [
+    "{describe(parish, loser)} {fate}.",
+    "The day goes to {describe_holder(parish, winner)}, because {reason}.",
+  ]
+
+  if loser.kept_on is some(date) {
+    lines.append(days_passed(parish, placements, loser.due.date, date))
+  }
+
+  for service in loser.observance.services {
+    service_fate = if loser.kept_on is none { "is not held" } else { "moves with it" }
+    lines.push("Its {service.label.name} at {service.times} {service_fate}.")
+  }
+
+  Clash { date: loser.due.date, lines }
+}
+
+// Says who has the days between, with one line for each run of days that one observance has.
+fn days_passed(parish: Parish, placements: Placements, due: Date, kept_on: Date) -> List<Text> {
+  between = dates.plus_days(due, 1).through(dates.plus_days(kept_on, -1))
+  between.chunks_by(date => holder_of(placements, date).observance.label.line).map(run => {
+    holder = describe(parish, holder_of(placements, run[0]))
+    if run.size == 1 {
+      "{day_and_month(run[0])} is taken by {holder}."
+    } else {
+      "{day_and_month(run[0])} to {day_and_month(run[run.size - 1])} are taken by {holder}."
+    }
+  })
+}
+
+fn replaced_service(parish: Parish, placements: Placements, replaced: Replaced) -> Clash {
+  label = replaced.service.label
+  winner = describe_holder(parish, holder_of(placements, replaced.date))
+  Clash {
+    date: replaced.date,
+    lines: [
+      "{label.name} at {replaced.service.times} {source(parish, replaced.rank, label)} is not held.",
+      "It's replaced by the services of {winner}, because that ranks higher.",
+    ],
+  }
+}
+
+// A service's end, in minutes since 1970 by the parish's clock, and the words for it.
+data Booking { end: Int, description: Text }
+
+// Ranks don't settle these, so both services stay. An end that wasn't typed isn't guessed at.
+fn overlaps(events: [Event]) -> List<Clash> {
+  var clashes = List<Clash>(), last_to_end = Map<Text, Booking>()
+  for event in events {
+    times = event.times else continue
+    start = event.date.day_number() * parish.minutes_per_day + times.start
+    end = start + if times.end is none { 1 } else { times.minutes() }
+    booking = Booking { end, description: describe_service(event.label, times) }
+    place = unicode.name_key(event.place else "")
+    if last_to_end.get(place) is some(earlier) and start < earlier.end {
+      overlap = "{booking.description} overlaps {earlier.description}, in the same place."
+      clashes.push(Clash {
+        date: event.date,
+        lines: [overlap, "Both are listed, so please check."],
+      })
+
+      if end <= earlier.end { continue }
+    }
+
+    last_to_end[place] = booking
+  }
+
+  clashes
+}
+
+fn clock_change(parish: Parish, event: Event) -> Clash? {
+  times = try event.times
+  problem = match parish.zone.to_moment(clock.local_start(event.date, times)) {
+    :unique(_) => return none
+    :ambiguous(_, _) => "comes twice as the clocks go back. The calendar has the first"
+    :skipped(_, _) => "is skipped as the clocks go forward. The calendar puts it forward too"
+  }
+
+  Clash {
+    date: event.date,
+    lines: ["{describe_service(event.label, times)} starts at a time that {problem}."],
+  }
+}
+
+fn holder_of(placements: Placements, date: Date) -> read Placement {
+  placements.holder(date) else panic("a day is only lost or passed if an observance has it")
+}
+
+fn describe(parish: Parish, placement: Placement) -> Text {
+  label = placement.observance.label
+  "{label.name} {source(parish, placement.observance.rank, label)}"
+}
+
+fn describe_holder(parish: Parish, holder: Placement) -> Text {
+  if not holder.is_transferred() { return describe(parish, holder) }
+  "{describe(parish, holder)}, transferred from {day_and_month(holder.due.date)}"
+}
+
+fn describe_service(label: Label, times: Times) -> Text {
+  "{label.name} at {times} (line {label.line})"
+}
+
+fn source(parish: Parish, rank: Size, label: Label) -> Text {
+  "({parish.ranks[rank].name}, line {label.line})"
+}
+
+fn day_and_month(date: Date) -> Text { "{date.day} {dates.month_name(date.month)}" }

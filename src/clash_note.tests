@@ -1,0 +1,91 @@
+import ./samples { parish_with }
+
+fn note_for(year: dates.Year, lines: Str) -> Text {
+  parish = parish_with(lines)
+  placements = observances.place(parish, year)
+  render(parish, year, find(parish, placements, agenda.draw_up(parish, placements))).trim_end()
+}
+
+test "a transfer is explained, with the days that it passes and all that it displaces" {
+  expect note_for(2027, """
+    observance Annunciation | on 25 Mar | rank Festival
+      service Sung Mass | 19:00
+    observance Triduum | every day | in Easter - 3 to Easter - 1 | rank Principal
+    observance Easter Day | on Easter | rank Principal
+    observance St Gladys | on 29 Mar | rank Memorial
+      service Prayers | 12:00
+    service Said Mass | on 29 Mar | 9:00 | rank Memorial
+    """)
+    == """
+      St Anne's: 3 clashes in 2027
+
+      Thursday 25 March 2027
+      - Annunciation (Festival, line 6) is transferred to Monday 29 March 2027.
+        The day goes to Triduum (Principal, line 8), because it ranks higher.
+        26 March to 27 March are taken by Triduum (Principal, line 8).
+        28 March is taken by Easter Day (Principal, line 9).
+        Its Sung Mass at 19:00 moves with it.
+
+      Monday 29 March 2027
+      - St Gladys (Memorial, line 10) is not kept, since its rank doesn't move.
+        The day goes to Annunciation (Festival, line 6), transferred from 25 March, because it ranks higher.
+        Its Prayers at 12:00 is not held.
+      - Said Mass at 09:00 (Memorial, line 12) is not held.
+        It's replaced by the services of Annunciation (Festival, line 6), transferred from 25 March, because that ranks higher.
+      """
+}
+
+test "a tie is explained, in both years if the transfer crosses the new year" {
+  lines = """
+    observance A | on 31 Dec 2027 | rank Festival
+    observance B | on 31 Dec 2027 | rank Festival
+    """
+
+  year = each(2027, 2028)
+  expect note_for(year, lines) == """
+    St Anne's: 1 clash in {year}
+
+    Friday 31 December 2027
+    - B (Festival, line 7) is transferred to Saturday 1 January 2028.
+      The day goes to A (Festival, line 6), because it has the same rank and an earlier line.
+    """
+  expect note_for(2026, lines) == "St Anne's: 0 clashes in 2026"
+}
+
+test "an observance that finds no free day is explained" {
+  lines = "observance A | every day | rank Principal\nobservance B | on 1 May | rank Festival"
+  expect note_for(2028, lines).contains(
+    "B (Festival, line 7) is not kept, since no day is free for it up to the end of 2029."
+  )
+}
+
+test "services that overlap in one place are pointed out, even past midnight" {
+  expect note_for(2028, """
+    service Vigil | on 24 Dec | 23:00-02:00
+    service Bells | on 24 Dec | 23:10
+    service Carols | on 24 Dec | 23:30 | at The Green
+    service Mass | on 25 Dec | 1:00
+    service Lauds | on 25 Dec | 2:00
+    service Prime | on 25 Dec | 2:30
+    """)
+    == """
+      St Anne's: 2 clashes in 2028
+
+      Sunday 24 December 2028
+      - Bells at 23:10 (line 7) overlaps Vigil at 23:00–02:00 (line 6), in the same place.
+        Both are listed, so please check.
+
+      Monday 25 December 2028
+      - Mass at 01:00 (line 9) overlaps Vigil at 23:00–02:00 (line 6), in the same place.
+        Both are listed, so please check.
+      """
+}
+
+test "a start that the clocks skip or repeat is pointed out" {
+  note = note_for(2027, "service Watch | every Sunday | 1:30")
+  expect note.starts_with("St Anne's: 2 clashes")
+  expect note.contains("28 March 2027\n- Watch at 01:30 (line 6) starts at a time that is skipped")
+  expect note.contains(
+    "31 October 2027\n- Watch at 01:30 (line 6) starts at a time that comes twice"
+  )
+}
