@@ -24,8 +24,8 @@ fn publish(source: Path, year: dates.Year, folder: Path) {
 
   typed = io.read(source) catch e { fail Failure.unreadable(e) }
   made = outputs.make(typed, year, Clock.now())
-  save_all(made, folder, source) catch io.Error(e) { fail Failure.unwritable(e) }
-  for file in made { Console.print("wrote {file.name}") }
+  save_all(made.files, folder, source) catch io.Error(e) { fail Failure.unwritable(e) }
+  Console.print(made.summary)
 }
 
 fn save_all(made: [OutputFile], folder: Path, source: Path) {

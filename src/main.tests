@@ -13,6 +13,20 @@ fn lines_starting(prefix: Str, path: Str) -> List<Text> {
   text.lines().filter(line => line.starts_with(prefix)).map(line => copy line)
 }
 
+test "a run writes the calendar, the note and every month" with scenarios {
+  with_tool(() => {
+    expect run_command("in 2028 --out site") == CommandResult {
+      stdout: "Wrote 2028.ics with 1 event, and 12 monthly lists.\n2028-clashes.txt explains 0 clashes.\n",
+    }
+
+    expect read_file("site/2028-clashes.txt") == "St Anne's: 0 clashes in 2028\n"
+    for month in 1..=12 {
+      services = lines_starting("<li", "site/2028-{month.zero_pad(2)}.html")
+      expect services.size == if month == 5 { 1 } else { 0 }
+    }
+  })
+}
+
 test "a corrected time changes the event and not its identifier" with scenarios {
   with_tool(() => {
     expect run_command("in 2028 --out site/calendar").exit_code == 0

@@ -1,8 +1,10 @@
 // Turns the text of a parish's file into all that's published for a year. It uses no ports.
+import time
 import ./agenda
 import ./clash_note
 import ./dates
 import ./ical
+import ./month_page
 import ./observances
 import ./parish_file
 
@@ -11,14 +13,32 @@ pub data OutputFile { name: Text, contents: Text }
 // iCalendar has no empty calendar, and nobody means to publish one.
 pub data EmptyYear {}
 
-pub fn make(typed: [u8], year: dates.Year, now: Moment) -> List<OutputFile> {
+pub data Outputs { files: List<OutputFile>, summary: Text }
+
+pub fn make(typed: [u8], year: dates.Year, now: Moment) -> Outputs {
   parish = parish_file.read(typed)
   placements = observances.place(parish, year)
   planned = agenda.draw_up(parish, placements)
   if planned.events.is_empty() { fail EmptyYear {} }
   clashes = clash_note.find(parish, placements, planned)
-  [
-    OutputFile { name: "{year}.ics", contents: ical.render(parish, year, planned.events, now) },
-    OutputFile { name: "{year}-clashes.txt", contents: clash_note.render(parish, year, clashes) },
+
+  calendar_name = "{year}.ics"
+  note_name = "{year}-clashes.txt"
+  var files: List<OutputFile> = [
+    OutputFile { name: calendar_name, contents: ical.render(parish, year, planned.events, now) },
+    OutputFile { name: note_name, contents: clash_note.render(parish, year, clashes) },
   ]
+
+  for number in 1..=12 {
+    month = time.YearMonth { year, month: number }
+    contents = month_page.render(parish, month, planned.events, calendar_name)
+    files.push(OutputFile { name: month_page.file_name(month), contents })
+  }
+
+  summary = """
+    Wrote {calendar_name} with {planned.events.size.with_noun("event", "events")}, and 12 monthly lists.
+    {note_name} explains {clashes.size.with_noun("clash", "clashes")}.
+    """
+
+  Outputs { files, summary }
 }
