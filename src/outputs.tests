@@ -1,0 +1,112 @@
+// These tests go from typed lines to the text of the published files.
+import tasks
+import ./samples
+
+const example: [u8] = embed "../examples/st-annes.txt"
+
+fn contents_of(made: Outputs, name: Str) -> Text {
+  file = made.files.first_where(file => file.name == name) else panic("{name} wasn't made")
+  file.contents
+}
+
+test "the example's Annunciation moves as it does in the Church's calendar" {
+  (year, date) = each((2016, "Monday 4 April"), (2024, "Monday 8 April"), (2012, "Monday 26 March"))
+  note = contents_of(make(example, year, Moment.epoch()), "{year}-clashes.txt")
+  expect note.contains("Annunciation (Principal Feast, line 54) is transferred to {date} {year}.")
+}
+
+test "a damaged file is read or refused, and never panics or hangs" (position: u16, new_byte: u8?) {
+  set_time_limit(120s)
+  var typed = copy example
+  index = Int(position) % typed.size
+  if new_byte is some(byte) { typed[index] = byte } else { typed.truncate(index) }
+  _ = tasks.isolated(limits: tasks.Limits { cpu: :total(5s) }, () => {
+    make(typed, 2028, Moment.epoch()).files.size catch _ { 0 }
+  })
+}
+
+// Lines are drawn for the first days of May only, so that they clash often.
+type DayOfMay = Int where 1 <= it <= 4
+
+// These are the ranks in samples.heading.
+table SampleRank | moves: Bool {
+  principal      | true
+  festival       | true
+  sunday         | false
+  memorial       | false
+}
+
+data Feast { day: DayOfMay, rank: SampleRank, has_service: Bool }
+type Feasts = List<Feast> where it.size <= 20
+
+// The model, from README.md's words. For each day of May, the feast that's kept on it.
+fn kept_feasts(feasts: [Feast]) -> Map<Int, Size> {
+  var kept = Map<Int, Size>()
+  for day in 1..=31 {
+    var wanting = List<Size>()
+    for i, feast in feasts {
+      is_waiting = feast.day < day and feast.rank.moves and not kept.values().has(i)
+      if feast.day == day or is_waiting { wanting.push(i) }
+    }
+
+    best = wanting.min_by(i => (Int(feasts[i].rank), feasts[i].day != day, feasts[i].day, i))
+    if best is some(i) { kept[day] = i }
+  }
+
+  kept
+}
+
+// Each event as the day of its month and its name, such as "03 Feast 1".
+fn listed_in(calendar: Str) -> List<Text> {
+  var listed = List<Text>(), day = ""
+  for line in calendar.lines() {
+    if line.starts_with("DTSTART") { day = (line.cut(':').1 else panic("it has a value"))[6..8] }
+    if line.strip_prefix("SUMMARY:") is some(name) { listed.push("{day} {name}") }
+  }
+
+  listed
+}
+
+test "the calendar matches a model, and the note explains all that's missing or moved" (
+  feasts: Feasts,
+  daily_rank: SampleRank,
+) {
+  var typed = "{samples.heading}\nservice Daily | every day | in 1 May to 31 May | 9:00"
+  typed.add(" | rank {daily_rank.name}\n")
+  for i, feast in feasts {
+    typed.add("observance Feast {i} | on {feast.day} May | rank {feast.rank.name}\n")
+    if feast.has_service { typed.add("  service Mass {i} | 19:00\n") }
+  }
+
+  made = make(typed, 2028, Moment.epoch())
+  note = contents_of(made, "2028-clashes.txt")
+  kept = kept_feasts(feasts)
+  var expected = List<Text>(), replaced_count = 0
+  for day in 1..=31 {
+    var names: List<Text> = ["Daily"]
+    if kept.get(day) is some(i) {
+      if feasts[i].has_service and Int(feasts[i].rank) < Int(daily_rank) {
+        names.clear()
+        replaced_count += 1
+      }
+
+      names.insert(0, "Feast {i}")
+      if feasts[i].has_service { names.push("Mass {i}") }
+    }
+
+    expected.append(names.map(name => "{day.zero_pad(2)} {name}"))
+  }
+
+  expect listed_in(contents_of(made, "2028.ics")) == expected
+  expect contents_of(made, "2028-05.html").count("<li ") == expected.size
+  expect note.count("- Daily at 09:00") == replaced_count
+
+  for i, feast in feasts {
+    entries = note.lines().filter(line => line.starts_with("- Feast {i} ("))
+    match kept.keys().first_where(day => kept.get(day) == i) {
+      none => expect entries is [entry] and entry.contains("is not kept")
+      some(day) if day == feast.day => expect entries.is_empty()
+      some(day) => expect entries is [entry] and entry.ends_with(" {day} May 2028.")
+    }
+  }
+}
