@@ -87,6 +87,16 @@ test "a wrong command line, a missing file and a folder that can't be made" with
   })
 }
 
+test "a full disk is reported, and leaves the published calendar whole" with scenarios {
+  with_tool(() => {
+    write_file("out/2028.ics", "published")
+    scenarios.set_disk_fault(:full)
+    outcome = run_command("in 2028 -o out")
+    expect outcome.exit_code == 3 and outcome.stderr.contains("not every file was written")
+    expect read_file("out/2028.ics") == "published"
+  })
+}
+
 test "two runs at once act as if one ran after the other" with scenarios {
   with_tool(() => {
     write_file("other", typed.replace("10:00", "11:30"))
