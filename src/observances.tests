@@ -47,10 +47,10 @@ test "a transfer across the new year is in one year only" {
 
 test "the furthest dates in the first and last years cause no panic" {
   lines = """
-    season Long | from Sunday after 31 Dec + 364 to Sunday after 30 Dec + 364
+    season Long | from 53rd Sunday after 31 Dec to 53rd Sunday after 30 Dec
     season Wide | from 31 Dec + 365 to Sunday after 1 Jan
-    observance Late | on Sunday after 31 Dec + 364 | rank Festival | except Long, Wide
-    observance Early | on Sunday before 1 Jan - 358 | rank Festival | in Long, Wide
+    observance Late | on 53rd Sunday after 31 Dec | rank Festival | except Long, Wide
+    observance Early | on 52nd Sunday before 1 Jan | rank Festival | in Long, Wide
     """
 
   _ = kept(each(1583, 9990), lines)

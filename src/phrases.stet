@@ -55,6 +55,12 @@ pub fn read_date(phrase: Str) -> DateRule {
     else fail mistake(
       "\"{phrase}\" isn't a date like 25 Dec, Easter + 49, Sunday after 6 Jan or last Sunday of Oct"
     )
+
+  // Is "Sunday before 25 Dec - 1" a Saturday, or the Sunday before Christmas Eve?
+  if counted.weekday is not none and (words.has("+") or words.has("-")) {
+    fail mistake("\"{phrase}\" could be read two ways, so use a weekday or a + or -, but not both")
+  }
+
   shift = dates.Shift.of(counted.shift)
     else fail mistake("\"{phrase}\" counts more than {dates.max_shift} days")
   DateRule { anchor: counted.anchor, shift, weekday: counted.weekday }

@@ -14,7 +14,7 @@ test "fixed dates" {
 test "dates counted from Easter" {
   expect date_of("Easter") == "2028-04-16"
   expect date_of(each("easter+49", "Easter + 49", "7th Sunday after Easter")) == "2028-06-04"
-  expect date_of(each("Easter-46", "Easter – 46", "Wednesday before Easter - 42")) == "2028-03-01"
+  expect date_of(each("Easter-46", "Easter – 46", "7th Wednesday before Easter")) == "2028-03-01"
 }
 
 test "weekdays near a date" {
@@ -52,9 +52,18 @@ test "what isn't a date is refused" {
   expect date_of(phrase).contains("isn't a date")
 }
 
+test "a weekday with a count of days is refused, since it could be read two ways" {
+  phrase = each("Wednesday before Easter - 42", "fourth Sunday before 25 Dec - 1")
+  expect date_of(phrase).contains("could be read two ways")
+}
+
 test "a date can't be counted for more than a year" {
   expect date_of("Easter + 365") == "2029-04-16"
-  phrase = each("Easter + 366", "9223372036854775807th Sunday after Easter + 9223372036854775807")
+  phrase = each(
+    "Easter + 366",
+    "Easter - 9223372036854775807",
+    "9223372036854775807th Sunday after Easter",
+  )
   expect date_of(phrase).contains("counts more than 365 days")
 }
 
