@@ -3,6 +3,7 @@
 ## Open questions
 - **What is a "free" day?** Here it's a day with no observance of equal or higher rank, so a transferred
   feast can take the day of a lower one. The spec forbids only displacing an equal or a higher one.
+  So only an observance of equal or higher rank on Sundays keeps a transfer off them.
 - **Who wins a tie?** Of two observances of one rank that are due on one day, the earlier line keeps it.
 - **One calendar address, or one for each year?** The file is named for its year, so that publishing next
   year's in December can't take this Christmas out of subscribers' calendars. They subscribe once a year.
@@ -16,3 +17,23 @@
 4. An event keeps its identifier when I correct its time, and no two events in a file share one.
 5. Folding a long line never splits a character, and my text reads back as I typed it.
 6. If my file has a mistake, I'm told its line, and what I've already published is left alone.
+
+## Other rules
+- The year is from 1583 to 9990, and a date is counted at most 365 days from Easter or a fixed day.
+- A date can have a weekday or a `+` or `-`, but not both, since that could be read two ways.
+- `29 Feb` happens in leap years only. It can't begin or end a season, but `1 Mar - 1` can.
+- A season includes both its ends, and isn't itself an event. It crosses the new year only if its end
+  always comes before its start, so one that an early Easter squeezes out is empty that year.
+- A season can't be named like a date, such as `Easter`, or have a comma in its name.
+- Names of ranks, seasons and ids ignore case and spacing. No text can hold a `|` or a control character.
+- The years before and after are settled too, so a transfer can cross the new year, and both years'
+  notes explain it. An observance with no free day by the end of the next year is dropped, with a note.
+- The calendar gives times in UTC, by the time zone rules built into the program. A start that the clocks
+  skip is put forward with them, one that comes twice is the first, and the note mentions both.
+- An end that's before the start is on the next day. A service with no typed end overlaps another only
+  if it starts with it or during it.
+- Each run stamps every event with the time, which marks it as the newer version. There's no SEQUENCE.
+- A year with no events is refused, with exit code 1. So is an output that would overwrite the parish's
+  file, with 2.
+- Each file is replaced whole, and two runs into one folder take turns. A run that's cut off may leave
+  some files old and some new, until it's run again.
