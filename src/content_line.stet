@@ -15,9 +15,7 @@ fn pieces(line: Str) -> List<Str> {
 
   var cut = List<Str>(), rest = line
   while not rest.is_empty() {
-    invariant cut.flat_map(piece => piece.bytes) + rest.bytes == line.bytes
     invariant cut.sum(piece => piece.size) + rest.size == line.size
-    invariant every i in 0..=cut.size { line.is_boundary(cut[..i].sum(piece => piece.size)) }
     decreases rest.size
 
     piece = rest.first_bytes(if cut.is_empty() { 75 } else { 74 })

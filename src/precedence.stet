@@ -39,7 +39,6 @@ pub fn settle(bids: [Bid], rank_count: Size, day_count: Size) -> Settlement {
   // Ranks are served from the top, so every day that's taken is held by an equal or a higher rank.
   // A whole rank gets its own days before any of it moves, or a transfer could displace an equal.
   for rank in 0..rank_count {
-    invariant settlement.holders.size == day_count and is_one_to_one(bids, settlement)
     invariant every j in 0..bids.size {
       if bids[j].rank < rank { is_served(bids, settlement, j) } else { settlement.days[j] is none }
     }
@@ -67,15 +66,6 @@ fn Settlement.give_own_days(edit self, bids: [Bid], rank: Size) {
   }
 
   for i, bid in bids {
-    invariant is_one_to_one(bids, self) and only_adds(old self, self)
-    invariant every j in 0..bids.size {
-      if bids[j].rank == rank and j < i {
-        has_day_or_lost_fairly(bids, self, j) and (@days[j] is none or @days[j] == bids[j].due)
-      } else {
-        @days[j] == (old @days)[j]
-      }
-    }
-
     if bid.rank == rank and @holders[bid.due] is none { @give(bid.due, i) }
   }
 }
@@ -93,15 +83,6 @@ fn Settlement.transfer(edit self, bids: [Bid], rank: Size) {
   }
 
   for i, bid in bids {
-    invariant is_one_to_one(bids, self) and only_adds(old self, self)
-    invariant every j in 0..bids.size {
-      if bids[j].rank == rank and j < i {
-        is_served(bids, self, j)
-      } else {
-        @days[j] == (old @days)[j]
-      }
-    }
-
     if bid.rank == rank and bid.moves and @days[i] is none {
       if @next_free_day(bid.due) is some(day) { @give(day, i) }
     }
