@@ -1,13 +1,9 @@
 // These tests go from typed lines to the text of the published files.
 import tasks
+import ./readers { contents_of, read_calendar, read_page, shown_text }
 import ./samples
 
 const example: [u8] = embed "../examples/st-annes.txt"
-
-fn contents_of(made: Outputs, name: Str) -> Text {
-  file = made.files.first_where(file => file.name == name) else panic("{name} wasn't made")
-  file.contents
-}
 
 test "the example's Annunciation moves as it does in the Church's calendar" {
   (year, date) = each((2016, "Monday 4 April"), (2024, "Monday 8 April"), (2012, "Monday 26 March"))
@@ -23,6 +19,53 @@ test "a damaged file is read or refused, and never panics or hangs" (position: u
   _ = tasks.isolated(limits: tasks.Limits { cpu: :total(5s) }, () => {
     make(typed, 2028, Moment.epoch()).files.size catch _ { 0 }
   })
+}
+
+const awkward = `Bríd, "聖"; a\n <b>&amp;</b>: it's 🕯\`
+
+test "every kind of typed text reads back from the calendar and the monthly list" {
+  text = awkward.repeat(each(1, 5))
+  typed = """
+    parish Parish {text} | id stannes.example | zone UTC | at Church {text}
+    rank Festival
+    observance Feast {text} | on 1 May | rank Festival | note Alms {text}
+      service Mass {text} | 10:00 | note Tea {text}
+    service Fair {text} | on 1 May | 14:00 | at Hall {text}
+    """
+
+  made = make(typed, 2028, Moment.epoch())
+  calendar = read_calendar(contents_of(made, "2028.ics"))
+  expect calendar.title == "Parish {text} 2028"
+  expect calendar.entries.map(it => [it.name, it.place else "-", it.description else "-"].join("|"))
+    == [
+      "Feast {text}|-|Alms {text}",
+      "Mass {text}|Church {text}|Feast {text}\nTea {text}",
+      "Fair {text}|Hall {text}|-",
+    ]
+
+  page = contents_of(made, "2028-05.html")
+  expect shown_text(page).contains("\nParish {text}: May 2028\n")
+  expect shown_text(page).contains("\nParish {text}\nMay 2028\n")
+  expect read_page(page) == [
+    "2028-05-01 Feast {text} Alms {text}",
+    "2028-05-01 10:00 Mass {text} Tea {text}",
+    "2028-05-01 14:00 Fair {text} At Hall {text}",
+  ]
+}
+
+fn entries_for(lines: Str) -> List<readers.Entry> {
+  made = make("{samples.heading}\n{lines}", 2028, Moment.epoch())
+  read_calendar(contents_of(made, "2028.ics")).entries
+}
+
+test "an observance on an every line keeps its identifiers when it's transferred" {
+  weekly = "observance Our Lady | every Saturday | in 1 May to 14 May | rank Festival"
+  lines = "{weekly}\n  service Mass | 9:00"
+  before = entries_for(lines)
+  after = entries_for("{lines}\nobservance Great | on 6 May | rank Principal | unlisted")
+  expect before.map(it => it.start[..8]).join(" ") == "20280506 20280506 20280513 20280513"
+  expect after.map(it => it.start[..8]).join(" ") == "20280507 20280507 20280513 20280513"
+  expect after.map(it => it.id) == before.map(it => it.id)
 }
 
 // Lines are drawn for the first days of May only, so that they clash often.
