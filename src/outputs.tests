@@ -1,6 +1,7 @@
 // These tests go from typed lines to the text of the published files.
 import tasks
-import ./readers { contents_of, read_calendar, read_page, shown_text }
+import ./model
+import ./readers { contents_of, read_calendar, read_note, read_page, shown_text }
 import ./samples
 
 const example: [u8] = embed "../examples/st-annes.txt"
@@ -152,4 +153,37 @@ test "the calendar matches a model, and the note explains all that's missing or 
       some(day) => expect entries is [entry] and entry.ends_with(" {day} May 2028.")
     }
   }
+}
+
+fn matches_the_model(parish: model.Parish, year: model.Year) {
+  expected = parish.published(year)
+  made = make(parish.typed(), year, Moment.epoch()) catch EmptyYear(_) {
+    expect expected.events.is_empty()
+    return
+  }
+
+  calendar = read_calendar(contents_of(made, "{year}.ics"))
+  expect calendar.title == "{parish.name.text} {year}"
+  expect calendar.entries == expected.events.map(event => event.entry)
+
+  for number in 1..=12 {
+    month = "{year}-{number.zero_pad(2)}"
+    expect read_page(contents_of(made, "{month}.html"))
+      == expected.events.map(event => event.item).filter(item => item.starts_with(month))
+  }
+
+  losses = read_note(contents_of(made, "{year}-clashes.txt"))
+    .filter(it => { not it.ends_with("Both are listed, so please check.") })
+
+  expect losses.size == expected.explained.size
+  openings = expected.explained.sorted()
+  for i, loss in losses.sorted() { expect loss.first_bytes(openings[i].size) == openings[i] }
+}
+
+test "all that's published for a drawn parish matches the model" (
+  parish: model.Parish,
+  year: model.Year,
+) {
+  set_time_limit(120s)
+  matches_the_model(parish, year)
 }

@@ -93,3 +93,19 @@ pub fn shown_text(html: Str) -> Text {
 
   text.replace("&amp;", "&")
 }
+
+// Each entry of the note on one line, after the date that it's under.
+pub fn read_note(note: Str) -> List<Text> {
+  var entries = List<Text>(), date = ""
+  for line in note.lines()[1..] {
+    if line.strip_prefix("- ") is some(opening) {
+      entries.push("{date}: {opening}")
+    } else if line.strip_prefix("  ") is some(more) {
+      entries[entries.size - 1].add(" {more}")
+    } else {
+      date = line
+    }
+  }
+
+  entries
+}
