@@ -89,3 +89,28 @@ test "a start that the clocks skip or repeat is pointed out" {
     "31 October 2027\n- Watch at 01:30 (line 6) starts at a time that comes twice"
   )
 }
+
+test "an overlap is found with the service that ends last, however its place is capitalized" {
+  note = note_for(2028, """
+    service Tea | on 1 May | 10:00-11:00 | at the Hall
+    service Fair | on 1 May | 10:30-14:00 | at The HALL
+    service Lunch | on 1 May | 12:00 | at the hall
+    """)
+  expect note.starts_with("St Anne's: 2 clashes")
+  expect note.contains("Lunch at 12:00 (line 8) overlaps Fair at 10:30–14:00 (line 7)")
+}
+
+test "clashes of every kind are in order of date, and a day's lost services in order of time" {
+  note = note_for(2028, """
+    observance Great | on 2 May | rank Principal
+      service High Mass | 11:00
+    observance Greater | on 3 May | rank Principal
+    observance Saint | on 3 May | rank Memorial
+    service Vespers | on 2 May | 18:00 | rank Memorial
+    service Lauds | on 2 May | 7:00 | rank Memorial
+    service Tea | on 1 May | 16:00
+    service Bells | on 1 May | 16:00
+    """)
+  entries = note.lines().filter_map(line => line.strip_prefix("- "))
+  expect entries.map(entry => entry.cut(' ').0).join(" ") == "Bells Lauds Vespers Saint"
+}

@@ -40,6 +40,16 @@ test "a corrected time changes the event and not its identifier" with scenarios 
   })
 }
 
+test "a later run stamps its events as newer" with scenarios {
+  with_tool(() => {
+    expect run_command("in 2028 -o out").exit_code == 0
+    first = lines_starting("DTSTAMP", "out/2028.ics")
+    scenarios.wait(1m)
+    expect run_command("in 2028 -o out").exit_code == 0
+    expect lines_starting("DTSTAMP", "out/2028.ics") > first
+  })
+}
+
 test "mistakes are reported, and what's published is left alone" with scenarios {
   with_tool(() => {
     write_file("out/2028.ics", "published")
@@ -94,6 +104,15 @@ test "a full disk is reported, and leaves the published calendar whole" with sce
     outcome = run_command("in 2028 -o out")
     expect outcome.exit_code == 3 and outcome.stderr.contains("not every file was written")
     expect read_file("out/2028.ics") == "published"
+  })
+}
+
+test "a run that's cut off leaves the old calendar or the new one" with scenarios {
+  with_tool(() => {
+    write_file("out/2028.ics", "published")
+    var others: List<Text> = ["out/2028-clashes.txt"]
+    for month in 1..=12 { others.push("out/2028-{month.zero_pad(2)}.html") }
+    scenarios.check_all_or_nothing("in 2028 -o out", ignored_files: others)
   })
 }
 

@@ -89,3 +89,41 @@ test "a line in another encoding is refused" {
   expect mistakes_in(concat([heading, "rank F", [0xe9], "ile"]))
     == "2: it isn't UTF-8, so save the file again as UTF-8"
 }
+
+test "a part that would go unread is refused on every kind of line" {
+  line = each(
+    "rank B",
+    "season Lent | from Easter - 46 to Easter - 1",
+    "observance B | on 1 May | rank A",
+    "service B | on 1 May | 9:00",
+  )
+
+  expect mistakes_in("{heading}rank A\n{line}") == ""
+  expect mistakes_in("{heading}rank A\n{line} | exept 1 May").starts_with("3: \"exept\" doesn't")
+  expect mistakes_in("{heading.trim()} | note Hello").starts_with("1: \"note\" doesn't belong")
+}
+
+test "a line that could be read two ways is refused" {
+  expect mistakes_in(
+    heading + """
+      rank A
+      season Summer | from 1 Jun to 31 Aug
+      season SUMMER | from 1 Jul to 31 Aug
+      season June, July | from 1 Jun to 31 Jul
+      observance B | on 1 May | every Sunday | rank A
+      observance C | on 1 May | rank A
+        observance D | 9:00
+      """
+  ) == """
+    4: there's already a season "SUMMER"
+    5: a season's name can't have a comma in it, or be a date, as "Easter" is
+    6: it needs either a date, as in | on 25 Dec, or days, as in | every Sunday
+    8: only a service can be indented, and only under its observance
+    """
+}
+
+test "a control character is refused in every part that's published" {
+  line = each("B\u{7}", "B | note a\u{0}", "B | at a\u{7f}")
+  expect mistakes_in("{heading}service {line} | on 1 May | 9:00")
+    == "2: it holds a control character"
+}

@@ -76,3 +76,9 @@ test "a year's days don't depend on how many years are asked for" (
   expect schedule.occurrences(whole_years(year, year))
     == schedule.occurrences(whole_years(year - 5, year + 5)).filter(it => it.date.year == year)
 }
+
+test "a date can be counted across two new years" {
+  rule = DateRule { anchor: :yearly(12, 31), shift: 365, weekday: :sunday }
+  found = Schedule { days: :yearly(rule) }.occurrences(whole_years(2028, 2028))
+  expect found[0] == Occurrence { date: Date { year: 2028, month: 1, day: 2 }, counted_from: 2026 }
+}
