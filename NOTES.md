@@ -4,6 +4,10 @@
 - **What is a "free" day?** Here it's a day with no observance of equal or higher rank, so a transferred
   feast can take the day of a lower one. The spec forbids only displacing an equal or a higher one.
   So only an observance of equal or higher rank on Sundays keeps a transfer off them.
+- **How long may a transfer wait?** A run looks back one year. That's enough unless a whole year has no
+  free day, and then two years' runs can disagree, against rule 3. With a top-ranked `every day | in
+  1 Dec 2026 to 30 Dec 2027`, 2027's note moves a 26 December feast to 1 January 2028, but 2028's
+  calendar has nothing then. Mending that takes a new rule, such as refusing a year that's so full.
 - **Who wins a tie?** Of two observances of one rank that are due on one day, the earlier line keeps it.
 - **One calendar address, or one for each year?** The file is named for its year, so that publishing next
   year's in December can't take this Christmas out of subscribers' calendars. They subscribe once a year.
@@ -26,6 +30,7 @@
   always comes before its start, so one that an early Easter squeezes out is empty that year.
 - A season can't be named like a date, such as `Easter`, or have a comma in its name.
 - Names of ranks, seasons and ids ignore case and spacing. No text can hold a `|` or a control character.
+- In every text, a run of spaces, tabs or no-break spaces is published as one space.
 - The years before and after are settled too, so a transfer can cross the new year, and both years'
   notes explain it. An observance with no free day by the end of the next year is dropped, with a note.
 - The calendar gives times in UTC, by the time zone rules built into the program. A start that the clocks

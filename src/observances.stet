@@ -18,7 +18,7 @@ pub type Placements {
 }
 
 // The years on both sides are settled too, so that a transfer across the new year shows up in
-// exactly one year's calendar.
+// exactly one year's calendar. NOTES.md says how a year with no free day can defeat that.
 pub fn place(parish: Parish, year: dates.Year) -> Placements {
   period = schedule.whole_years(year - 1, year + 1)
   var all = List<Placement>()

@@ -1,3 +1,5 @@
+import ./model
+import ./parish_file
 import ./samples { parish_with }
 
 // Each observance that's kept in the year, with its day.
@@ -43,6 +45,18 @@ test "a transfer across the new year is in one year only" {
 
   expect kept(2028, lines) == "1/1 Naming, 12/31 Holy Family"
   expect kept(2029, lines) == "1/1 Naming, 1/2 Sylvester, 12/30 Holy Family, 12/31 Sylvester"
+}
+
+// The later run doesn't see what has been waiting since 2026, which NOTES.md asks the owner about.
+test "two years' runs agree on every day after one that's empty" (drawn: model.Parish) {
+  parish = parish_file.read(drawn.typed())
+  (earlier, later) = (place(parish, 2027), place(parish, 2028))
+  days = earlier.year.first.through(later.year.last)
+  empty = days.find_where(date => earlier.holder(date) is none) else return
+  for date in days[empty..] {
+    expect earlier.holder(date)?.observance.label == later.holder(date)?.observance.label
+    expect earlier.holder(date)?.due == later.holder(date)?.due
+  }
 }
 
 test "the furthest dates in the first and last years cause no panic" {
