@@ -16,10 +16,60 @@ pub type Placements {
   pub readonly all: List<Placement>,  // In order of the day that they're due, and then of line.
   holders: List<Size?>,
 }
+  // `holders` agrees with `all`, so no day has two observances.
+  claim every i, placement in @all {
+    if placement.kept_on is some(date) {
+      @holders.get(time.days_between(@period.first, date)) == some(some(i))
+    }
+  }
+
+  claim every day, holder in @holders {
+    if holder is some(i) {
+      i < @all.size
+        and @all[i].kept_on is some(date)
+        and time.days_between(@period.first, date) == day
+    }
+  }
+
+  // A transferred observance never takes a day on which one of equal or higher rank is due.
+  claim every moved in @all {
+    every other in @all {
+      if moved.is_transferred() and moved.kept_on == other.due.date {
+        other.observance.rank > moved.observance.rank
+      }
+    }
+  }
 
 // The years on both sides are settled too, so that a transfer across the new year shows up in
 // exactly one year's calendar. NOTES.md says how a year with no free day can defeat that.
 pub fn place(parish: Parish, year: dates.Year) -> Placements {
+  claim result.year == schedule.whole_years(year, year)
+  claim result.period == schedule.whole_years(year - 1, year + 1)
+
+  // Every day that a typed line is due takes part, and no other.
+  claim every observance in parish.observances {
+    every due in observance.schedule.occurrences(result.period) {
+      any placement in result.all { placement.observance == observance and placement.due == due }
+    }
+  }
+
+  claim every placement in result.all {
+    parish.observances.has(placement.observance)
+      and placement.observance.schedule.occurrences(result.period).has(placement.due)
+  }
+
+  // One only leaves its day if its rank moves, and never for an earlier day.
+  claim every placement in result.all {
+    if placement.kept_on is some(date) and date != placement.due.date {
+      rank_moves(parish, placement) and date > placement.due.date
+    }
+  }
+
+  claim every placement in result.all { has_day_or_lost_fairly(result, placement) }
+  claim every placement in result.all {
+    if rank_moves(parish, placement) { passes_no_free_day(result, placement) }
+  }
+
   period = schedule.whole_years(year - 1, year + 1)
   var all = List<Placement>()
   for observance in parish.observances {
@@ -46,6 +96,36 @@ pub fn place(parish: Parish, year: dates.Year) -> Placements {
 
 // The observance that's kept on a day of the period.
 pub fn Placements.holder(self, date: Date) -> read Placement? {
+  claim if result is some(holder) { @all.has(holder) and holder.kept_on == date }
+  claim every placement in @all {
+    if placement.kept_on == date { result == placement }
+  }
+
   index = try @holders[time.days_between(@period.first, date)]
   @all[index]
+}
+
+spec fn rank_moves(parish: Parish, placement: Placement) -> Bool {
+  parish.ranks.get(placement.observance.rank) is some(rank) and rank.moves
+}
+
+// Its own day goes to a higher rank, or to one of its own rank that's due on it, such as itself.
+spec fn has_day_or_lost_fairly(placements: Placements, placement: Placement) -> Bool {
+  any winner in placements.all {
+    winner.kept_on == placement.due.date
+      and (winner.observance.rank < placement.observance.rank
+        or (winner.observance.rank == placement.observance.rank and not winner.is_transferred()))
+  }
+}
+
+// An equal or a higher rank has every day from its own until the one that it got. If it got none,
+// that's so of all the days that were left.
+spec fn passes_no_free_day(placements: Placements, placement: Placement) -> Bool {
+  first = placements.period.first
+  last = placement.kept_on else placements.period.last
+  every day in time.days_between(first, placement.due.date)..=time.days_between(first, last) {
+    placements.holders.get(day) is some(some(index))
+      and placements.all.get(index) is some(holder)
+      and holder.observance.rank <= placement.observance.rank
+  }
 }
