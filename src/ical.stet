@@ -3,42 +3,53 @@ import time { Date }
 import zone
 import ./agenda { Event }
 import ./clock
-import ./content_line { escape, fold }
+import ./content_line { Name, Property }
 import ./dates
 import ./parish { Parish }
 
 // `now` stamps every event, which is how a calendar knows that it has a newer version of one.
 pub fn render(parish: Parish, year: dates.Year, events: [Event], now: Moment) -> Text {
-  var lines: List<Text> = [
-    "BEGIN:VCALENDAR",
-    "VERSION:2.0",
-    "PRODID:-//Parish Year Calendar Writer//EN",
-    "CALSCALE:GREGORIAN",
-    "X-WR-CALNAME:{escape(parish.name)} {year}",
-  ]
-
-  for event in events { lines.append(event_lines(parish, event, now)) }
-  lines.push("END:VCALENDAR")
-  lines.map(line => fold(line)).join("")
+  var sections: List<List<Property>> = [heading(parish, year)]
+  for event in events { sections.push(event_section(parish, event, now)) }
+  sections.push([property(:end, "VCALENDAR")])
+  content_line.write(sections.flat_map(section => section))
 }
 
-fn event_lines(parish: Parish, event: Event, now: Moment) -> List<Text> {
-  var lines: List<Text> = ["BEGIN:VEVENT", "UID:{event.id}", "DTSTAMP:{utc_value(now)}"]
+fn property(name: Name, take value: Text) -> Property { Property { name, value } }
+
+fn heading(parish: Parish, year: dates.Year) -> List<Property> {
+  [
+    property(:begin, "VCALENDAR"),
+    property(:version, "2.0"),
+    property(:product, "-//Parish Year Calendar Writer//EN"),
+    property(:scale, "GREGORIAN"),
+    property(:title, "{parish.name} {year}"),
+  ]
+}
+
+fn event_section(parish: Parish, event: Event, now: Moment) -> List<Property> {
+  var lines: List<Property> = [
+    property(:begin, "VEVENT"),
+    property(:uid, "{event.id}"),
+    property(:stamp, utc_value(now)),
+  ]
   if event.times is some(times) {
     (start, end) = clock.start_and_end(parish.zone, event.date, times)
-    lines.push("DTSTART:{utc_value(start)}")
-    lines.push("DTEND:{utc_value(end)}")
+    lines.push(property(:start_time, utc_value(start)))
+    lines.push(property(:end_time, utc_value(end)))
   } else {
-    lines.push("DTSTART;VALUE=DATE:{date_value(event.date)}")
-    lines.push("DTEND;VALUE=DATE:{date_value(dates.plus_days(event.date, 1))}")
-    lines.push("TRANSP:TRANSPARENT")  // A feast doesn't mark its subscribers as busy all day.
+    lines.push(property(:start_date, date_value(event.date)))
+    lines.push(property(:end_date, date_value(dates.plus_days(event.date, 1))))
+
+    // Subscribers aren't marked as busy all day.
+    lines.push(property(:transparency, "TRANSPARENT"))
   }
 
-  lines.push("SUMMARY:{escape(event.label.name)}")
-  if event.place is some(place) { lines.push("LOCATION:{escape(place)}") }
+  lines.push(property(:summary, event.label.name))
+  if event.place is some(place) { lines.push(property(:location, place)) }
   details = description(event)
-  if not details.is_empty() { lines.push("DESCRIPTION:{escape(details)}") }
-  lines.push("END:VEVENT")
+  if not details.is_empty() { lines.push(property(:description, details)) }
+  lines.push(property(:end, "VEVENT"))
   lines
 }
 
