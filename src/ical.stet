@@ -9,8 +9,16 @@ import ./parish { Parish }
 
 // `now` stamps every event, which is how a calendar knows that it has a newer version of one.
 pub fn render(parish: Parish, year: dates.Year, events: [Event], now: Moment) -> Text {
+  claim lists(result.bytes, parish, year, events)
+
   var sections: List<List<Property>> = [heading(parish, year)]
-  for event in events { sections.push(event_section(parish, event, now)) }
+  for at, event in events {
+    invariant sections.size == at + 1 and is_heading(sections[0], parish, year)
+    invariant every i in 0..at { describes(sections[i + 1], events[i]) }
+
+    sections.push(event_section(parish, event, now))
+  }
+
   sections.push([property(:end, "VCALENDAR")])
   content_line.write(sections.flat_map(section => section))
 }
@@ -28,6 +36,8 @@ fn heading(parish: Parish, year: dates.Year) -> List<Property> {
 }
 
 fn event_section(parish: Parish, event: Event, now: Moment) -> List<Property> {
+  claim describes(result, event)
+
   var lines: List<Property> = [
     property(:begin, "VEVENT"),
     property(:uid, "{event.id}"),
@@ -54,6 +64,8 @@ fn event_section(parish: Parish, event: Event, now: Moment) -> List<Property> {
 }
 
 fn description(event: Event) -> Text {
+  claim if event.label.note is some(note) { result.bytes.ends_with(note.bytes) }
+
   var lines = List<Text>()
   if event.part_of is some(observance) { lines.push(observance) }
   if event.transferred_from is some(due) { lines.push("Transferred from {dates.in_words(due)}") }
@@ -64,3 +76,60 @@ fn description(event: Event) -> Text {
 fn utc_value(moment: Moment) -> Text { zone.format("%Y%m%dT%H%M%SZ", moment) }
 
 fn date_value(date: Date) -> Text { "{date.year}{date.month.zero_pad(2)}{date.day.zero_pad(2)}" }
+
+// A calendar program finds a heading, these events and no others, and the calendar's end.
+pub spec fn lists(file: [u8], parish: Parish, year: dates.Year, events: [Event]) -> Bool {
+  any sections: List<List<Property>> {
+    content_line.reads_as(file, sections.flat_map(section => section))
+      and sections.size == events.size + 2
+      and is_heading(sections[0], parish, year)
+      and (every i, event in events { describes(sections[i + 1], event) })
+      and sections[events.size + 1] is [last]
+      and last.name is :end
+      and last.value == "VCALENDAR"
+  }
+}
+
+spec fn is_heading(section: [Property], parish: Parish, year: dates.Year) -> Bool {
+  opaque
+  says(section, :begin, "VCALENDAR")
+    and lacks(section, :end)
+    and says(section, :title, "{parish.name} {year}")
+}
+
+// It leaves out a service's times, which depend on the time zone.
+spec fn describes(section: [Property], event: Event) -> Bool {
+  opaque
+  section.first()?.name == Name.begin
+    and section.last()?.name == Name.end
+    and says(section, :begin, "VEVENT")
+    and says(section, :end, "VEVENT")
+    and says(section, :uid, "{event.id}")
+    and says(section, :summary, event.label.name)
+    and (if event.place is some(place) {
+      says(section, :location, place)
+    } else {
+      lacks(section, :location)
+    })
+    and (if event.times is none {
+      says(section, :start_date, date_value(event.date))
+    } else {
+      lacks(section, :start_date)
+    })
+    and if event.label.note is some(note) and note.size > 0 {
+      any it in section {
+        it.name is :description and it.value.bytes.ends_with(note.bytes)
+      }
+    } else {
+      true
+    }
+}
+
+// The section has this property, and no other value for it.
+spec fn says(section: [Property], name: Name, value: [u8]) -> Bool {
+  not lacks(section, name) and every it in section { it.name != name or it.value.bytes == value }
+}
+
+spec fn lacks(section: [Property], name: Name) -> Bool {
+  every it in section { it.name != name }
+}

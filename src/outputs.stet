@@ -16,6 +16,16 @@ pub data EmptyYear {}
 pub data Outputs { files: List<OutputFile>, summary: Text }
 
 pub fn make(typed: [u8], year: dates.Year, now: Moment) -> Outputs {
+  // The calendar file lists the events that were drawn up for the typed lines and this year.
+  claim if succeeds {
+    parish_file.read(typed) returns read_parish
+      and agenda.draw_up(read_parish, observances.place(read_parish, year)) returns drawn_up
+      and any file in result.files {
+        file.name == "{year}.ics"
+          and ical.lists(file.contents.bytes, read_parish, year, drawn_up.events)
+      }
+  }
+
   parish = parish_file.read(typed)
   placements = observances.place(parish, year)
   planned = agenda.draw_up(parish, placements)
