@@ -5,12 +5,25 @@ import ./agenda { Agenda, Event, Replaced }
 import ./clock
 import ./dates { in_words }
 import ./observances { Placement, Placements }
+import ./schedule { Span }
 import ./parish { Label, Parish, Times }
 
 pub data Clash { date: Date, lines: List<Text> }
 
 // In order of date.
 pub fn find(parish: Parish, placements: Placements, agenda: Agenda) -> List<Clash> {
+  // Each loss has an entry, in the year that the observance was due and in the one that it moved
+  // to.
+  claim every placement in placements.all {
+    if needs_explaining(placement, placements.year) {
+      result.has(lost_day(parish, placements, placement))
+    }
+  }
+
+  claim every replaced in agenda.replaced {
+    result.has(replaced_service(parish, placements, replaced))
+  }
+
   var clashes = List<Clash>()
   for placement in placements.all {
     is_of_this_year = placements.year.has(placement.due.date)
@@ -28,6 +41,8 @@ pub fn find(parish: Parish, placements: Placements, agenda: Agenda) -> List<Clas
 }
 
 pub fn render(parish: Parish, year: dates.Year, clashes: [Clash]) -> Text {
+  claim every clash in clashes { result.contains("- {clash.lines.join("\n  ")}\n") }
+
   var note = "{parish.name}: {clashes.size.with_noun("clash", "clashes")} in {year}\n"
   for i, clash in clashes {
     if i == 0 or clashes[i - 1].date != clash.date { note.add("\n{in_words(clash.date)}\n") }
@@ -160,3 +175,9 @@ fn source(parish: Parish, rank: Size, label: Label) -> Text {
 }
 
 fn day_and_month(date: Date) -> Text { "{date.day} {dates.month_name(date.month)}" }
+
+spec fn needs_explaining(placement: Placement, year: Span) -> Bool {
+  due = placement.due.date
+  kept_on = placement.kept_on else return year.first <= due <= year.last
+  kept_on != due and (year.first <= due <= year.last or year.first <= kept_on <= year.last)
+}

@@ -16,13 +16,15 @@ pub data EmptyYear {}
 pub data Outputs { files: List<OutputFile>, summary: Text }
 
 pub fn make(typed: [u8], year: dates.Year, now: Moment) -> Outputs {
-  // The calendar file lists the events that were drawn up for the typed lines and this year.
+  // The calendar file and the note are those of the typed lines and this year.
   claim if succeeds {
-    parish_file.read(typed) returns read_parish
-      and agenda.draw_up(read_parish, observances.place(read_parish, year)) returns drawn_up
+    source = parish_file.read(typed)
+    placed = observances.place(source, year)
+    drawn_up = agenda.draw_up(source, placed)
+    note = clash_note.render(source, year, clash_note.find(source, placed, drawn_up))
+    result.files.any(file => file.name == "{year}-clashes.txt" and file.contents == note)
       and any file in result.files {
-        file.name == "{year}.ics"
-          and ical.lists(file.contents.bytes, read_parish, year, drawn_up.events)
+        file.name == "{year}.ics" and ical.lists(file.contents.bytes, source, year, drawn_up.events)
       }
   }
 
