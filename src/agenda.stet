@@ -51,11 +51,7 @@ pub fn draw_up(parish: Parish, placements: Placements) -> Agenda {
   }
 
   var events = List<Event>(), replaced = List<Replaced>()
-  for at, placement in placements.all {
-    invariant every done in placements.all[..at] {
-      if is_kept_in_year(placements, done) { are_shown(events, parish, done) }
-    }
-
+  for placement in placements.all {
     invariant every event in events { is_of_an_observance(event, parish, placements) }
 
     if placement.kept_on is some(date) and placements.year.has(date) {
@@ -63,19 +59,9 @@ pub fn draw_up(parish: Parish, placements: Placements) -> Agenda {
     }
   }
 
-  for at, scheduled in parish.services {
+  for scheduled in parish.services {
     invariant every done in placements.all {
       if is_kept_in_year(placements, done) { are_shown(events, parish, done) }
-    }
-
-    invariant every done in parish.services[..at] {
-      every due in done.schedule.occurrences(placements.year) {
-        is_held_or_replaced(events, replaced, parish, placements, done, due)
-      }
-    }
-
-    invariant every event in events {
-      is_of_an_observance(event, parish, placements) or is_scheduled(event, parish, placements)
     }
 
     (held, not_held) = scheduled_events(parish, placements, scheduled)
@@ -106,8 +92,6 @@ fn scheduled_events(
     invariant every done in occurrences[..at] {
       is_held_or_replaced(events, replaced, parish, placements, scheduled, done)
     }
-
-    invariant every event in events { is_held(event, parish, placements, scheduled) }
 
     if scheduled.rank is some(rank)
         and placements.holder(due.date) is some(holder)

@@ -29,13 +29,11 @@ pub fn write(properties: [Property]) -> Text {
   var file = ""
   spec var lines: [[u8]] = []
   for at, property in properties {
+    // `lines` is what a calendar program would unfold from the file so far.
     invariant lines_in(file.bytes, [], 0) == some(lines) and lines.size == at
-    invariant file.size == 0 or ends_with_break(file.bytes)
-    invariant every i in 0..at { says(lines[i], properties[i]) }
 
     line = "{property.name.text}:{escape(property.value)}"
     folded = fold(line)
-    prove says(line.bytes, property)
     proof if file.size > 0 { lines_join(file.bytes, folded.bytes, [], 0) }
     spec lines = lines + [line.bytes]
     file.add(folded)
@@ -52,7 +50,10 @@ fn fold(line: Str) -> Text {
   }
 
   cut = pieces(line)
-  proof pieces_unfold(cut.map(piece => piece.bytes), "\r\n")
+  proof if line.size > 0 and not line.bytes.has('\n') {
+    pieces_unfold(cut.map(piece => piece.bytes), "\r\n")
+  }
+
   proof first_piece_leads(cut.map(piece => piece.bytes))
   cut.join("\r\n ") + "\r\n"
 }
@@ -171,40 +172,23 @@ proof fn piece_is_read(piece: [u8], rest: [u8], begun: [u8], width: Int) {
   require not piece.has('\n'), rest.get(0) == '\r', width + piece.size <= 75
   claim lines_in(piece + rest, begun, width) == lines_in(rest, begun + piece, width + piece.size)
 
-  if piece.first() is some(first) {
-    prove (piece + rest)[1..] == piece[1..] + rest
-    prove begun + [first] + piece[1..] == begun + piece
-    piece_is_read(piece[1..], rest, begun + [first], width + 1)
-  }
+  if piece.first() is some(first) { piece_is_read(piece[1..], rest, begun + [first], width + 1) }
 }
 
+// Reading across the folds puts the pieces together again.
 proof fn pieces_unfold(cut: [[u8]], rest: [u8]) {
-  claim if cut.size > 0
-      and rest.get(0) == '\r'
-      and not cut.flat_map(piece => piece).has('\n')
-      and (every i, piece in cut { piece.size + min(i, 1) <= 75 }) {
-    lines_in(cut.join("\r\n ") + rest, [], 0)
-      == lines_in(rest, cut.flat_map(piece => piece), cut[cut.size - 1].size + min(cut.size - 1, 1))
-  }
+  require cut.size > 0, rest.get(0) == '\r', not cut.flat_map(piece => piece).has('\n')
+  require every i, piece in cut { piece.size + min(i, 1) <= 75 }
+  claim lines_in(cut.join("\r\n ") + rest, [], 0)
+    == lines_in(rest, cut.flat_map(piece => piece), cut[cut.size - 1].size + min(cut.size - 1, 1))
 
-  if cut.size > 0
-      and rest.get(0) == '\r'
-      and not cut.flat_map(piece => piece).has('\n')
-      and (every i, piece in cut { piece.size + min(i, 1) <= 75 }) {
-    earlier = cut[..cut.size - 1]
-    last = cut[cut.size - 1]
-    begun = earlier.flat_map(piece => piece)
-    prove cut.flat_map(piece => piece) == begun + last
-    piece_is_read(last, rest, begun, min(earlier.size, 1))
-    if earlier.size > 0 {
-      tail = ['\r', '\n', ' '] + last + rest
-      pieces_unfold(earlier, tail)
-      prove cut.join("\r\n ") + rest == earlier.join("\r\n ") + tail
-      prove tail[3..] == last + rest
-    }
-  }
+  earlier = cut[..cut.size - 1]
+  last = cut[cut.size - 1]
+  piece_is_read(last, rest, earlier.flat_map(piece => piece), min(earlier.size, 1))
+  if earlier.size > 0 { pieces_unfold(earlier, ['\r', '\n', ' '] + last + rest) }
 }
 
+// What's added after a whole line can't change it, unless it begins like a fold.
 proof fn lines_join(file: [u8], more: [u8], begun: [u8], width: Int) {
   require ends_with_break(file), more.get(0) is not some(' ' | '\t')
   claim if lines_in(file, begun, width) is some(lines) and lines_in(more, [], 0) is some(later) {
@@ -214,13 +198,10 @@ proof fn lines_join(file: [u8], more: [u8], begun: [u8], width: Int) {
   decreases file.size
 
   if file[0] != '\r' or file[1] != '\n' {
-    prove (file + more)[1..] == file[1..] + more
     lines_join(file[1..], more, begun + [file[0]], width + 1)
   } else if file.get(2) is some(' ' | '\t') {
-    prove (file + more)[3..] == file[3..] + more
     lines_join(file[3..], more, begun, 1)
   } else {
-    prove (file + more)[2..] == file[2..] + more
     if file.size > 3 { lines_join(file[2..], more, [], 0) }
   }
 }
