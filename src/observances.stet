@@ -34,7 +34,7 @@ pub type Placements {
   // A transferred observance never takes a day on which one of equal or higher rank is due.
   claim every moved in @all {
     every other in @all {
-      if moved.is_transferred() and moved.kept_on == other.due.date {
+      if moved.kept_on == other.due.date and other.due.date != moved.due.date {
         other.observance.rank > moved.observance.rank
       }
     }
@@ -114,7 +114,8 @@ spec fn has_day_or_lost_fairly(placements: Placements, placement: Placement) -> 
   any winner in placements.all {
     winner.kept_on == placement.due.date
       and (winner.observance.rank < placement.observance.rank
-        or (winner.observance.rank == placement.observance.rank and not winner.is_transferred()))
+        or (winner.observance.rank == placement.observance.rank
+          and winner.due.date == placement.due.date))
   }
 }
 
