@@ -66,21 +66,45 @@ Two services of one name on one day, such as two Sunday Masses, need telling apa
 lines of one name in one year. The command asks you to give one of them an `id`.
 
 ## What's proved
-For any observances, given the day that each is due and its rank:
-- A transferred one never takes a day on which one of equal or higher rank is due, and no day has two.
-- One loses its day only to a higher rank or an equal that's ahead of it. It moves only if its rank
-  does, only forward, and only past days that an equal or a higher rank holds.
+The proofs start from your file as it was read, and from the days that each line is due. They're about
+runs that finish, and don't rule out a crash.
 
-And elsewhere:
-- A service's identifier doesn't depend on its times, place, note or line, or on where it's transferred.
-- A long line is cut only between characters, into pieces that fit 75 bytes and leave nothing out.
-  Escaped text reads back as it was.
+**Clashes**, by your ranks, over the year and the ones on either side:
+- A transferred observance never takes a day on which one of equal or higher rank is due, and no day
+  has two. That holds for the events in the calendar file too.
+- One loses its day only to a higher rank, or to an equal that's due on it too. It moves only if its
+  rank does, only forward, and only past days that an equal or a higher rank holds. If its rank moves,
+  it's dropped only when they hold every day that's left.
+- Any service that isn't indented is held on each day that it's due, unless it has a rank and that
+  day's observance ranks higher and has services of its own.
+- The note has an entry for each observance that's moved or dropped, and each service that's replaced.
+  What the entry says is only tested.
+
+**The calendar file:**
+- It has each observance that's kept in the year, unless it's `unlisted`, with its own services, each
+  other service that's held, and no other event.
+- Each event's identifier is made from the ids and from when its line is due, and nothing else. So no
+  time, place, note, rank, line number or transfer changes it, and nor does another `on` date that's
+  counted from the same year.
+- Unfolding and unescaping the file gives back the parish's name, and each event's identifier, name,
+  place and note. A service with no place of its own has the parish's.
+- Every line fits in 75 bytes, and a long one is cut only between characters.
+
+**And elsewhere:**
 - Easter is a Sunday from 22 March to 25 April.
 - Nothing is written unless the file has been read and the year worked out without a reported mistake.
 
 **Checked on every run:** no two events in a calendar share an identifier.
 
-**Only tested:** reading the file, which Sunday Easter is, the days that a line is due, handing those
-to the ranking and using its answer, which services are replaced, the identifiers of observances, time
-zones, joining the pieces into the calendar file, the monthly lists, and that the note explains
-everything that's moved or dropped.
+**Only tested:**
+- Reading your file, which includes each line's id and rank, and reporting its mistakes.
+- Which Sunday Easter is, and the days that a line is due.
+- That a tie goes to the earlier line, and which of two equals that wait goes first.
+- How dates and times are written in the calendar file, with time zones, and the order of its events.
+- That identifiers are the same as earlier versions of the program made.
+- The monthly lists, and the note's words, overlaps and changes of the clocks.
+- That one year's run agrees with the next. It may not after a year with no free day (see NOTES.md).
+- Saving the files, with a full disk, a run that's cut off, or two runs at once.
+
+One test draws whole parishes, with `every` lines, seasons and clashes around Easter and the new year.
+It reads back all that's published, and compares it with the separate model in src/model.tests.
