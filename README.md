@@ -69,16 +69,16 @@ lines of one name in one year. The command asks you to give one of them an `id`.
 The proofs start from your file as it was read, and from the days that each line is due. They're about
 runs that finish, and don't rule out a crash.
 
-**Clashes**, by your ranks, over the year and the ones on either side:
+**Clashes**, by your ranks:
 - A transferred observance never takes a day on which one of equal or higher rank is due, and no day
   has two. That holds for the events in the calendar file too.
 - One loses its day only to a higher rank, or to an equal that's due on it too. It moves only if its
   rank does, only forward, and only past days that an equal or a higher rank holds. If its rank moves,
-  it's dropped only when they hold every day that's left.
+  it's dropped only when they hold every day to the end of the next year.
 - Any service that isn't indented is held on each day that it's due, unless it has a rank and that
   day's observance ranks higher and has services of its own.
-- The note has an entry for each observance that's moved or dropped, and each service that's replaced.
-  What the entry says is only tested.
+- The note has an entry for each of the year's observances that's moved or dropped, each that's moved
+  into the year, and each service that's replaced. What the entry says is only tested.
 
 **The calendar file:**
 - It has each observance that's kept in the year, unless it's `unlisted`, with its own services, each
