@@ -28,6 +28,14 @@ test "a season that crosses the new year covers both ends of a year" {
   expect days_in(2028, sundays_in(Season.new(fixed(12, 25), fixed(1, 9)))) == "1/2 1/9 12/31"
 }
 
+test "a season ends at the next of its ends, even one that's counted from the year before" {
+  candlemas = DateRule { anchor: :yearly(12, 25), shift: 39 }
+  expect days_in(2028, sundays_in(Season.new(fixed(1, 6), candlemas))) == "1/9 1/16 1/23 1/30"
+
+  second_sunday_of_christmas = DateRule { anchor: :yearly(12, 25), shift: 8, weekday: :sunday }
+  expect days_in(2029, sundays_in(Season.new(fixed(1, 1), second_sunday_of_christmas))) == "1/7"
+}
+
 test "a season that an early Easter squeezes out is empty" {
   before_lent = sundays_in(Season.new(fixed(2, 9), from_easter(-47)))
   expect days_in(2028, before_lent) == "2/13 2/20 2/27"
