@@ -66,6 +66,49 @@ test "a yearly date can miss a year, or fall in one twice" {
     == "2034-01-01 of 2033, 2034-12-31 of 2034"
 }
 
+// The model goes by the dates themselves, whatever year they're counted from.
+fn dates_of(rule: DateRule) -> List<Date> {
+  var found = List<Date>()
+  for year in 2000..2400 {
+    if rule.for_year(year) is some(date) { found.push(date) }
+  }
+
+  found
+}
+
+// Whether there's just one end from each start up to the next, so that no year is squeezed out.
+fn take_turns(starts: [Date], ends: [Date]) -> Bool {
+  for i in 5..starts.size - 5 {
+    ended = ends.partition_point(end => end < starts[i])
+    if ends.partition_point(end => end < starts[i + 1]) != ended + 1 { return false }
+  }
+
+  true
+}
+
+test "a season runs from each start to the next end, and never past one" (
+  first: DateRule,
+  last: DateRule,
+  after_2010: u8,
+) {
+  (starts, ends) = (dates_of(first), dates_of(last))
+  if starts.size < 400 or ends.size < 400 { return }  // They don't come round every year.
+
+  year = whole_years(2010 + Int(after_2010), 2010 + Int(after_2010))
+  expected = year.first.through(year.last).filter(date => {
+    start = starts.last_where(it => it <= date) else panic("it has begun before")
+    not ends.any(end => start <= end < date)
+  })
+
+  daily = Schedule { days: :weekly(Weekday.all), within: [Season.new(first, last)] }
+  found = daily.occurrences(year).map(it => it.date)
+  if take_turns(starts, ends) {
+    expect found == expected
+  } else {
+    expect found.all(date => expected.has(date))
+  }
+}
+
 test "a year's days don't depend on how many years are asked for" (
   first: DateRule,
   last: DateRule,
