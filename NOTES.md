@@ -26,8 +26,10 @@
 - The year is from 1583 to 9990, and a date is counted at most 365 days from Easter or a fixed day.
 - A date can have a weekday or a `+` or `-`, but not both, since that could be read two ways.
 - `29 Feb` happens in leap years only. It can't begin or end a season, but `1 Mar - 1` can.
-- A season includes both its ends, and isn't itself an event. It crosses the new year only if its end
-  always comes before its start, so one that an early Easter squeezes out is empty that year.
+- A season includes both its ends, and isn't itself an event. It stops at the earliest end that ever
+  follows its start, so `6 Jan to 25 Dec + 39` is four weeks, and one that an early Easter squeezes out
+  is empty that year. One that's sometimes squeezed out by an end that's counted from the year before,
+  like `1 Jan to Sunday after 25 Dec`, is refused, since it could mean nearly a whole year.
 - A season can't be named like a date, such as `Easter`, or have a comma in its name.
 - Names of ranks, seasons and ids ignore case and spacing. No text can hold a `|` or a control character.
 - In every text, a run of spaces, tabs or no-break spaces is published as one space.

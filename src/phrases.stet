@@ -158,7 +158,12 @@ pub fn read_season(phrase: Str) -> Season {
     else => {}
   }
 
-  Season.new(first, last)
+  season = Season.new(first, last)
+  if season.is_ambiguous() {
+    fail mistake("\"{phrase}\" could last days or a year, so count both ends from the same year")
+  }
+
+  season
 }
 
 // Reads what follows "every": "day", "Sunday", "Mon to Wed, Sat" or "first Friday of the month".

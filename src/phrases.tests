@@ -75,6 +75,12 @@ test "a season has two ends, or is one day" {
   ) fails Mistake { .. }
 }
 
+test "a season that could last a few days or a whole year is refused" {
+  phrase = each("1 Jan to Sunday after 25 Dec", "6 Jan to second Sunday after 25 Dec")
+  expect read_season(phrase) fails Mistake { .. }
+  _ = read_season(each("1 Jan to second Sunday after 25 Dec", "1 Jan 2028 to 25 Dec 2027 + 12"))
+}
+
 test "days of the week" {
   expect read_repeat(each("Sunday", "sundays", "Sun, Sun")) == :weekly([:sunday])
   expect read_repeat("Tues,Thurs and Sat") == :weekly([:tuesday, :thursday, :saturday])

@@ -22,31 +22,41 @@ fn Span.anchor_years(self) -> List<time.Year> {
   years
 }
 
-pub type Season { first: DateRule, last: DateRule, crosses_new_year: Bool }
+// The end is counted from the anchor that's `years_to_end` after the start's. That's 1 for "25 Dec
+// to 6 Jan", and -1 for "6 Jan to 25 Dec + 39".
+pub type Season { first: DateRule, last: DateRule, years_to_end: Int }
 
-// A season runs into the next year only if its end always comes before its start. One that an early
-// Easter squeezes out, such as 9 February to Shrove Tuesday, is empty that year, not a year long.
+// These years have every date of Easter, and every way that a year's weekdays can fall.
+const sample_years = List.filled_by(400, i => 2000 + i)
+
+// A season has the earliest end that ever follows its start. So one that an early Easter squeezes
+// out, such as 9 February to Shrove Tuesday, is empty that year, not a year long.
 pub fn Season.new(first: DateRule, last: DateRule) -> Season {
-  // These years have every date of Easter, and every way that a year's weekdays can fall.
-  for year in 2000..2400 {
-    if first.for_year(year) is some(start) and last.for_year(year) is some(end) and start <= end {
-      return Season { first, last, crosses_new_year: false }
-    }
+  if last.anchor is :once(_) { return Season { first, last, years_to_end: 0 } }
+
+  // A date falls from one year before its anchor's to two years after.
+  for years_to_end in -3..=4 {
+    season = Season { first, last, years_to_end }
+    if sample_years.any(year => season.has_days(year)) { return season }
   }
 
-  Season { first, last, crosses_new_year: true }
+  // One of its dates never comes round.
+  Season { first, last, years_to_end: 0 }
+}
+
+// Whether it may as well mean nearly a whole year as a few days. The Sunday after 25 December is
+// sometimes 1 January, so "1 Jan to Sunday after 25 Dec" does.
+pub fn Season.is_ambiguous(self) -> Bool {
+  @years_to_end < 0 and not sample_years.all(year => @has_days(year))
+}
+
+fn Season.has_days(self, year: time.Year) -> Bool {
+  @run(year) is some(run) and run.first <= run.last
 }
 
 // The run of the season that's counted from this year.
 fn Season.run(self, year: time.Year) -> Span? {
-  last_year = if @last.anchor is :once(date) {
-    date.year
-  } else if @crosses_new_year {
-    year + 1
-  } else {
-    year
-  }
-
+  last_year = if @last.anchor is :once(date) { date.year } else { year + @years_to_end }
   Span { first: try @first.for_year(year), last: try @last.for_year(last_year) }
 }
 
