@@ -81,6 +81,11 @@ test "a season that could last a few days or a whole year is refused" {
   _ = read_season(each("1 Jan to second Sunday after 25 Dec", "1 Jan 2028 to 25 Dec 2027 + 12"))
 }
 
+test "a run of days with a dash isn't taken for a count backward" {
+  expect read_season(each("Dec 17-23", "August 1 – 7")) fails Mistake { .. }
+  expect date_of("Dec 24-25").contains("could be read two ways")
+}
+
 test "days of the week" {
   expect read_repeat(each("Sunday", "sundays", "Sun, Sun")) == :weekly([:sunday])
   expect read_repeat("Tues,Thurs and Sat") == :weekly([:tuesday, :thursday, :saturday])
