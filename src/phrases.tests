@@ -86,6 +86,33 @@ test "a run of days with a dash isn't taken for a count backward" {
   expect date_of("Dec 24-25").contains("could be read two ways")
 }
 
+type DayOfAnyMonth = Int where 1 <= it <= 28
+
+test "however a run of days is typed, it's read as those days or refused" (
+  month: time.Month,
+  one: DayOfAnyMonth,
+  other: DayOfAnyMonth,
+) {
+  (first, last, name) = (min(one, other), max(one, other), dates.month_name(month))
+  meant = Season.new(
+    DateRule { anchor: :yearly(month, first) },
+    DateRule { anchor: :yearly(month, last) },
+  )
+
+  expect read_season("{first} {name} to {last} {name}") == meant
+  for joint in ["-", " - ", "–", " to ", "/", " "] {
+    for phrase in [
+      "{first}{joint}{last} {name}",
+      "{name} {first}{joint}{last}",
+      "{first} {name}{joint}{last} {name}",
+      "{name} {first}{joint}{name} {last}",
+    ] {
+      season = read_season(phrase) catch _ { continue }
+      expect (phrase, season) == (phrase, meant)
+    }
+  }
+}
+
 test "days of the week" {
   expect read_repeat(each("Sunday", "sundays", "Sun, Sun")) == :weekly([:sunday])
   expect read_repeat("Tues,Thurs and Sat") == :weekly([:tuesday, :thursday, :saturday])
