@@ -25,6 +25,7 @@
 ## Other rules
 - The year is from 1583 to 9990, and a date is counted at most 365 days from Easter or a fixed day.
 - A date can have a weekday or a `+` or `-`, but not both, since that could be read two ways.
+- The month can come before its day, but not with a `-`, since `Dec 17-23` could be a run of days.
 - `29 Feb` happens in leap years only. It can't begin or end a season, but `1 Mar - 1` can.
 - A season includes both its ends, and isn't itself an event. It stops at the earliest end that ever
   follows its start, so `6 Jan to 25 Dec + 39` is four weeks, and one that an early Easter squeezes out

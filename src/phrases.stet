@@ -61,6 +61,13 @@ pub fn read_date(phrase: Str) -> DateRule {
     fail mistake("\"{phrase}\" could be read two ways, so use a weekday or a + or -, but not both")
   }
 
+  // Is "Dec 17-23" a week, or 23 days before the 17th?
+  if words is [month, _, "-", _] and month_named(month) is not none {
+    fail mistake(
+      "\"{phrase}\" could be read two ways, so write it like 17 Dec to 23 Dec, or like 1 Mar - 1"
+    )
+  }
+
   shift = dates.Shift.of(counted.shift)
     else fail mistake("\"{phrase}\" counts more than {dates.max_shift} days")
   DateRule { anchor: counted.anchor, shift, weekday: counted.weekday }
