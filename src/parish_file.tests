@@ -85,6 +85,17 @@ test "an indented service needs an observance right above it" {
     == "5: only a service can be indented, and only under its observance"
 }
 
+test "the services of an observance that's commented out don't go to the one above" {
+  expect mistakes_in(
+    heading + """
+      rank A
+      observance Easter Day | on Easter | rank A
+      # observance Ascension Day | on Easter + 39 | rank A
+        service Sung Eucharist | 19:30
+      """
+  ) == "5: the observance on line 4 is commented out, so comment this out too, or move it"
+}
+
 test "a line in another encoding is refused" {
   expect mistakes_in(concat([heading, "rank F", [0xe9], "ile"]))
     == "2: it isn't UTF-8, so save the file again as UTF-8"
