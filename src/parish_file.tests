@@ -96,6 +96,38 @@ test "the services of an observance that's commented out don't go to the one abo
   ) == "5: the observance on line 4 is commented out, so comment this out too, or move it"
 }
 
+table Marking | prefix: Str {
+  kept        | ""
+  remarked    | "# observance of the day, by custom\n\n"
+  hashed      | "#"
+  spaced      | " ## "
+}
+
+fn Marking.is_comment(self) -> Bool { self is :hashed | :spaced }
+
+data MarkedFeast { marking: Marking, services: List<Marking> }
+
+test "commenting lines out never gives a service to another observance" (
+  feasts: List<MarkedFeast>,
+) {
+  var typed = "{heading}rank A\n", kept = List<Text>(), orphan_count = 0
+  for i, feast in feasts {
+    typed.add("{feast.marking.prefix}Observance F{i} | on 1 May | rank A\n")
+    for service in feast.services {
+      typed.add("{service.prefix}  service S{i} | 9:00\n")
+      if service.is_comment() { continue }
+      if feast.marking.is_comment() { orphan_count += 1 } else { kept.push("F{i} S{i}") }
+    }
+  }
+
+  expect mistakes_in(typed).lines().size == orphan_count
+  if orphan_count == 0 {
+    expect kept == read(typed).observances.flat_map(feast => {
+      feast.services.map(service => "{feast.label.name} {service.label.name}")
+    })
+  }
+}
+
 test "a line in another encoding is refused" {
   expect mistakes_in(concat([heading, "rank F", [0xe9], "ile"]))
     == "2: it isn't UTF-8, so save the file again as UTF-8"
