@@ -12,7 +12,7 @@ pub data LineMistake { line: Int, message: Text }
 pub data Mistakes { lines: List<LineMistake> }
 
 // What an indented line would belong to.
-type Parent = nothing | observance(Size) | unreadable
+type Parent = nothing | observance(Size) | unreadable | commented_out(line: Int)
 
 type Reader { parish: Parish, seasons: Map<Text, Season> = Map(), parent: Parent = :nothing }
 
@@ -21,16 +21,16 @@ type Line { number: Int, bytes: [u8] }
 pub fn read(contents: [u8]) -> Parish {
   var lines = List<Line>()
   for index, bytes in (contents.strip_prefix("\u{feff}") else contents).lines() {
-    text = bytes.utf8_lossy()
-    if not (unicode.trim(text).is_empty() or unicode.trim(text).starts_with("#")) {
-      lines.push(Line { number: index + 1, bytes })
-    }
+    line = Line { number: index + 1, bytes }
+    if not line.text().is_empty() { lines.push(line) }
   }
 
-  first = lines.first() else fail one_mistake(1, parish_line_is_first)
+  start =
+    lines.find_where(line => not line.is_comment()) else fail one_mistake(1, parish_line_is_first)
+  first = lines[start]
   heading = read_heading(first) catch e { fail one_mistake(first.number, e.message) }
   var reader = Reader { parish: heading }, mistakes = List<LineMistake>()
-  for line in lines[1..] {
+  for line in lines[start + 1..] {
     reader.add(line) catch e {
       mistakes.push(LineMistake { line: line.number, message: e.message })
     }
@@ -46,6 +46,16 @@ fn one_mistake(line: Int, message: Str) -> Mistakes {
 
 fn Line.fields(self) -> Fields {
   Fields.read(@bytes.utf8() else fail mistake("it isn't UTF-8, so save the file again as UTF-8"))
+}
+
+// It's without the space around it, and may be in any encoding, since a comment can be.
+fn Line.text(self) -> Text { unicode.trim(@bytes.utf8_lossy()) }
+
+fn Line.is_comment(self) -> Bool { @text().starts_with("#") }
+
+fn Line.is_commented_out_observance(self) -> Bool {
+  text = @text().lower_ascii().replace("#", " ")
+  @is_comment() and unicode.words(text).first() == "observance" and text.has('|')
 }
 
 fn Line.is_indented(self) -> Bool {
@@ -66,6 +76,8 @@ fn read_heading(line: Line) -> Parish {
 }
 
 fn Reader.add(edit self, line: Line) {
+  if line.is_commented_out_observance() { @parent = :commented_out(line.number) }
+  if line.is_comment() { return }
   if line.is_indented() { return @add_own_service(line) }
 
   // If this line has a mistake, the ones under it aren't blamed for having no observance.
@@ -143,6 +155,12 @@ fn Reader.add_own_service(edit self, line: Line) {
   fields = line.fields()
   if fields.kind != "service" or @parent is :nothing {
     fail mistake("only a service can be indented, and only under its observance")
+  }
+
+  if @parent is :commented_out(number) {
+    fail mistake(
+      "the observance on line {number} is commented out, so comment this out too, or move it"
+    )
   }
 
   fields.allow_only(["time", "at", "note", "id"])
