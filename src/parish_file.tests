@@ -48,6 +48,11 @@ test "the file begins with the parish" {
   expect mistakes_in("parish A | id a | zone London").starts_with("1: \"London\" isn't a time zone")
 }
 
+test "a zone that's only the name of winter time is refused" {
+  name = each("GMT", "EST", "MST", "Etc/GMT+1")
+  expect mistakes_in("parish A | id a | zone {name}").starts_with("1: \"{name}\" ")
+}
+
 test "each mistake is reported with its line" {
   expect mistakes_in(
     heading + """
