@@ -1,3 +1,5 @@
+import time
+
 const heading = "parish St Anne's | id stannes.example | zone Europe/London\n"
 
 fn mistakes_in(contents: [u8]) -> Text {
@@ -51,6 +53,21 @@ test "the file begins with the parish" {
 test "a zone that's only the name of winter time is refused" {
   name = each("GMT", "EST", "MST", "Etc/GMT+1")
   expect mistakes_in("parish A | id a | zone {name}").starts_with("1: \"{name}\" ")
+}
+
+test "whatever a place calls its time, that name keeps the place's clock or is refused" {
+  january = time.Date { year: 2028, month: 1, day: 15 }.start_of_day()
+  seasons = [january, january + 24h * 182]
+  for place in tzdata.names().filter(name => name.has('/') and not name.starts_with("Etc/")) {
+    clock = read("parish A | id a | zone {place}").zone
+    for name in seasons.map(moment => clock.format("%Z", moment)) {
+      named = read("parish A | id a | zone {name}") catch _ { continue }
+      for moment in seasons {
+        expect (place, name, named.zone.format("%R", moment))
+          == (place, name, clock.format("%R", moment))
+      }
+    }
+  }
 }
 
 test "each mistake is reported with its line" {
