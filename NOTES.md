@@ -37,6 +37,7 @@
 - In every text, a run of spaces, tabs or no-break spaces is published as one space.
 - The years before and after are settled too, so a transfer can cross the new year, and both years'
   notes explain it. An observance with no free day by the end of the next year is dropped, with a note.
+- The zone is a region and a city, or `UTC`. `GMT` and `EST` are refused, since they have no summer time.
 - The calendar gives times in UTC, by the time zone rules built into the program. A start that the clocks
   skip is put forward with them, one that comes twice is the first, and the note mentions both.
 - An end that's before the start is on the next day. A service with no typed end overlaps another only

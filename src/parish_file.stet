@@ -1,6 +1,7 @@
 // Reads the file of typed lines. README.md describes them.
 import tzdata
 import unicode
+import zone { Zone }
 import ./fields { Fields }
 import ./parish { Label, Observance, Parish, Rank, ScheduledService, Service }
 import ./phrases { mistake }
@@ -69,10 +70,17 @@ fn read_heading(line: Line) -> Parish {
   if fields.kind != "parish" { fail mistake(parish_line_is_first) }
   fields.allow_only(["id", "zone", "at"])
   id = unicode.name_key(fields.required("id", "id stannes.example"))
-  zone_name = fields.required("zone", "zone Europe/London")
-  zone = tzdata.load(zone_name)
-    else fail mistake("\"{zone_name}\" isn't a time zone like Europe/London or America/Chicago")
-  Parish { name: fields.name, id, zone, place: fields.value("at") }
+  parish_zone = read_zone(fields.required("zone", "zone Europe/London"))
+  Parish { name: fields.name, id, zone: parish_zone, place: fields.value("at") }
+}
+
+// GMT and EST are zones too, but have no summer time, unlike the places that use those names.
+fn read_zone(name: Str) -> Zone {
+  is_place = name.has('/') and not name.starts_with("Etc/")
+  if (is_place or name == "UTC") and tzdata.load(name) is some(found) { return found }
+  fail mistake(
+    "\"{name}\" isn't a time zone by region and city, like Europe/London or America/Chicago"
+  )
 }
 
 fn Reader.add(edit self, line: Line) {

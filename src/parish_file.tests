@@ -59,8 +59,9 @@ test "whatever a place calls its time, that name keeps the place's clock or is r
   january = time.Date { year: 2028, month: 1, day: 15 }.start_of_day()
   seasons = [january, january + 24h * 182]
   for place in tzdata.names().filter(name => name.has('/') and not name.starts_with("Etc/")) {
-    clock = read("parish A | id a | zone {place}").zone
-    for name in seasons.map(moment => clock.format("%Z", moment)) {
+    expect mistakes_in("parish A | id a | zone {place}") == ""
+    clock = tzdata.load(place) else panic("it was listed")
+    for name in [copy place] + seasons.map(moment => clock.format("%Z", moment)) {
       named = read("parish A | id a | zone {name}") catch _ { continue }
       for moment in seasons {
         expect (place, name, named.zone.format("%R", moment))
