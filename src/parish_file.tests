@@ -44,6 +44,12 @@ test "a file saved on Windows is read" {
   expect read("\u{feff}{heading}rank A\n".replace("\n", "\r\n")).ranks[0].name == "A"
 }
 
+test "a line isn't lost in the comment above it, when another kind of break ends that" {
+  line_break = each("\r", "\u{2028}")
+  expect mistakes_in("{heading}# Weekly{line_break}service Mass | every Sunday | 9:00")
+    .starts_with("2: it holds an unusual line break")
+}
+
 test "the file begins with the parish" {
   expect mistakes_in(each("", "rank A")) == "1: {parish_line_is_first}"
   expect mistakes_in("\nparish A | zone UTC") == "2: \"id\" is missing, as in | id stannes.example"
