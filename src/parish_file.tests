@@ -50,6 +50,31 @@ test "a line isn't lost in the comment above it, when another kind of break ends
     .starts_with("2: it holds an unusual line break")
 }
 
+test "whichever break ends a line, the file is read as it looks or refused at that line" {
+  lines = [
+    "# Ours",
+    "parish A | id a | zone UTC | at Church",
+    "rank A",
+    "rank B",
+    "# Feasts",
+    "observance C | on 1 May | rank A | note D",
+    "# Services",
+    "  service E | 9:00",
+  ]
+
+  // These are all the breaks that Unicode has.
+  line_break = each("\n", "\r\n", "\r", "\u{b}", "\u{c}", "\u{85}", "\u{2028}", "\u{2029}")
+  at = each(1..lines.size)
+  found = read(lines[..at].join("\n") + line_break + lines[at..].join("\n")) catch e {
+    expect not line_break.has('\n') and e.lines.map(it => it.line) == [at]
+    return
+  }
+
+  meant = read(lines.join("\n"))
+  expect found.place == meant.place and found.ranks == meant.ranks
+  expect found.observances == meant.observances
+}
+
 test "the file begins with the parish" {
   expect mistakes_in(each("", "rank A")) == "1: {parish_line_is_first}"
   expect mistakes_in("\nparish A | zone UTC") == "2: \"id\" is missing, as in | id stannes.example"
