@@ -34,6 +34,7 @@
 - A season can't be named like a date, such as `Easter`, or have a comma in its name.
 - Names of ranks, seasons and ids ignore case and spacing. No text can hold a `|` or a control character.
 - An indented service is refused under a comment that looks like an observance's line, with its `|`.
+- A line ends with LF or CR LF. Any other kind of line break inside one is refused, even in a comment.
 - In every text, a run of spaces, tabs or no-break spaces is published as one space.
 - The years before and after are settled too, so a transfer can cross the new year, and both years'
   notes explain it. An observance with no free day by the end of the next year is dropped, with a note.

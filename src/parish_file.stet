@@ -26,6 +26,7 @@ pub fn read(contents: [u8]) -> Parish {
     if not line.text().is_empty() { lines.push(line) }
   }
 
+  check_breaks(lines)
   start =
     lines.find_where(line => not line.is_comment()) else fail one_mistake(1, parish_line_is_first)
   first = lines[start]
@@ -39,6 +40,17 @@ pub fn read(contents: [u8]) -> Parish {
 
   if not mistakes.is_empty() { fail Mistakes { lines: mistakes } }
   reader.parish
+}
+
+// An editor may show these as new lines, so what follows one mustn't pass for more of a comment.
+const unusual_breaks = ["\r", "\u{b}", "\u{c}", "\u{85}", "\u{2028}", "\u{2029}"]
+
+fn check_breaks(lines: [Line]) {
+  message = "it holds an unusual line break, so type that again with the Enter key"
+  broken = lines.filter(line => unusual_breaks.any(it => line.text().contains(it)))
+  if not broken.is_empty() {
+    fail Mistakes { lines: broken.map(line => LineMistake { line: line.number, message }) }
+  }
 }
 
 fn one_mistake(line: Int, message: Str) -> Mistakes {
