@@ -81,6 +81,22 @@ test "services that overlap in one place are pointed out, even past midnight" {
       """
 }
 
+test "an overlap across the new year is pointed out in the year that it happens" {
+  lines = """
+    service Watchnight | on 31 Dec 2027 | 23:00-00:45
+    service Mass | on 1 Jan 2028 | 0:00
+    """
+
+  expect note_for(2027, lines) == "St Anne's: 0 clashes in 2027"
+  expect note_for(2028, lines) == """
+    St Anne's: 1 clash in 2028
+
+    Saturday 1 January 2028
+    - Mass at 00:00 (line 7) overlaps Watchnight at 23:00–00:45 (line 6), in the same place.
+      Both are listed, so please check.
+    """
+}
+
 test "a start that the clocks skip or repeat is pointed out" {
   note = note_for(2027, "service Watch | every Sunday | 1:30")
   expect note.starts_with("St Anne's: 2 clashes")
