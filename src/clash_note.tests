@@ -97,6 +97,31 @@ test "an overlap across the new year is pointed out in the year that it happens"
     """
 }
 
+// Services are drawn for the four days from 30 December 2027, in hours from that day's start.
+type StartHour = Int where 0 <= it < 4 * 24
+type Hours = Int where 1 <= it <= 23
+data Drawn { start: StartHour, hours: Hours?, is_in_hall: Bool }
+type DrawnServices = List<Drawn> where it.size <= 12
+
+test "each service that starts during another is pointed out once" (drawn: DrawnServices) {
+  services = drawn.sorted_by(it => it.start)
+  var lines = "", expected = List<Text>()
+  for i, it in services {
+    end = if it.hours is some(hours) { "-{(it.start + hours) % 24}:00" } else { "" }
+    place = if it.is_in_hall { " | at Hall" } else { "" }
+    lines.add("service S{i} | on 30 Dec 2027 + {it.start / 24} | {it.start % 24}:00{end}{place}\n")
+    is_overlapping = services[..i].any(other => {
+      other.is_in_hall == it.is_in_hall and it.start < other.start + (other.hours else 1)
+    })
+
+    if is_overlapping { expected.push("S{i}") }
+  }
+
+  notes = "{note_for(2027, lines)}\n{note_for(2028, lines)}"
+  entries = notes.lines().filter_map(line => line.strip_prefix("- "))
+  expect entries.map(entry => entry.cut(' ').0).join(" ") == expected.join(" ")
+}
+
 test "a start that the clocks skip or repeat is pointed out" {
   note = note_for(2027, "service Watch | every Sunday | 1:30")
   expect note.starts_with("St Anne's: 2 clashes")
