@@ -6,7 +6,7 @@ import ./dates
 import ./observances { Placement, Placements }
 import ./parish { Label, Parish, ScheduledService, Service, Times }
 import ./parish_file { LineMistake, Mistakes }
-import ./schedule { Occurrence }
+import ./schedule { Occurrence, Span }
 
 pub data Event {
   id: Uuid,
@@ -64,7 +64,7 @@ pub fn draw_up(parish: Parish, placements: Placements) -> Agenda {
       if is_kept_in_year(placements, done) { are_shown(events, parish, done) }
     }
 
-    (held, not_held) = scheduled_events(parish, placements, scheduled)
+    (held, not_held) = scheduled_events(parish, placements, scheduled, placements.year)
     events.append(held)
     replaced.append(not_held)
   }
@@ -75,19 +75,33 @@ pub fn draw_up(parish: Parish, placements: Placements) -> Agenda {
   Agenda { events, replaced }
 }
 
+// The events of the day before the year begins, which may run on into it. They're in order of time.
+pub fn eve_of_year(parish: Parish, placements: Placements) -> List<Event> {
+  eve = dates.plus_days(placements.year.first, -1)
+  var events = List<Event>()
+  if placements.holder(eve) is some(holder) { events = observance_events(parish, holder, eve) }
+  for scheduled in parish.services {
+    (held, _) = scheduled_events(parish, placements, scheduled, Span { first: eve, last: eve })
+    events.append(held)
+  }
+
+  events.sorted_by(event => event.times?.start else -1)
+}
+
 fn scheduled_events(
   parish: Parish,
   placements: Placements,
   scheduled: ScheduledService,
+  days: Span,
 ) -> (List<Event>, List<Replaced>) {
-  claim every due in scheduled.schedule.occurrences(placements.year) {
+  claim every due in scheduled.schedule.occurrences(days) {
     is_held_or_replaced(result.0, result.1, parish, placements, scheduled, due)
   }
 
-  claim every event in result.0 { is_held(event, parish, placements, scheduled) }
+  claim every event in result.0 { is_held(event, parish, placements, scheduled, days) }
 
   var events = List<Event>(), replaced = List<Replaced>()
-  occurrences = scheduled.schedule.occurrences(placements.year)
+  occurrences = scheduled.schedule.occurrences(days)
   for at, due in occurrences {
     invariant every done in occurrences[..at] {
       is_held_or_replaced(events, replaced, parish, placements, scheduled, done)
@@ -266,7 +280,9 @@ spec fn is_of_an_observance(event: Event, parish: Parish, placements: Placements
 }
 
 spec fn is_scheduled(event: Event, parish: Parish, placements: Placements) -> Bool {
-  any scheduled in parish.services { is_held(event, parish, placements, scheduled) }
+  any scheduled in parish.services {
+    is_held(event, parish, placements, scheduled, placements.year)
+  }
 }
 
 spec fn is_held(
@@ -274,8 +290,9 @@ spec fn is_held(
   parish: Parish,
   placements: Placements,
   scheduled: ScheduledService,
+  days: Span,
 ) -> Bool {
-  any due in scheduled.schedule.occurrences(placements.year) {
+  any due in scheduled.schedule.occurrences(days) {
     shows_scheduled(event, parish, scheduled, due)
       and not is_outranked(placements, scheduled, due.date)
   }

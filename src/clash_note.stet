@@ -1,7 +1,7 @@
 // Explains every clash of the year to the person who keeps the file.
 import time { Date }
 import unicode
-import ./agenda { Agenda, Event, Replaced }
+import ./agenda { Agenda, Event, Replaced, eve_of_year }
 import ./clock
 import ./dates { in_words }
 import ./observances { Placement, Placements }
@@ -34,7 +34,8 @@ pub fn find(parish: Parish, placements: Placements, agenda: Agenda) -> List<Clas
   }
 
   clashes.append(agenda.replaced.map(replaced => replaced_service(parish, placements, replaced)))
-  clashes.append(overlaps(agenda.events))
+  overlapping = overlaps(eve_of_year(parish, placements) + agenda.events)
+  clashes.append(overlapping.filter(clash => placements.year.has(clash.date)))
   clashes.append(agenda.events.filter_map(event => clock_change(parish, event)))
   clashes.sort_by(clash => clash.date)
   clashes

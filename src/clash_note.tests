@@ -97,6 +97,17 @@ test "an overlap across the new year is pointed out in the year that it happens"
     """
 }
 
+test "last year's final night has the services that its observance left it" {
+  note = note_for(2028, """
+    observance Great | on 30 Dec | rank Principal
+    observance Saint | on 30 Dec | rank Festival
+      service Vigil | 23:00-00:30
+    service Watchnight | on 31 Dec | 23:00-02:00 | rank Memorial
+    service Mass | on 1 Jan | 0:00
+    """)
+  expect note.contains("Mass at 00:00 (line 10) overlaps Vigil at 23:00–00:30 (line 8)")
+}
+
 // Services are drawn for the four days from 30 December 2027, in hours from that day's start.
 type StartHour = Int where 0 <= it < 4 * 24
 type Hours = Int where 1 <= it <= 23
