@@ -32,7 +32,8 @@ const sample_years = List.filled_by(400, i => 2000 + i)
 // A season has the earliest end that ever follows its start. So one that an early Easter squeezes
 // out, such as 9 February to Shrove Tuesday, is empty that year, not a year long.
 pub fn Season.new(first: DateRule, last: DateRule) -> Season {
-  if last.anchor is :once(_) { return Season { first, last, years_to_end: 0 } }
+  // These ends don't come round every year, so there's no next one to choose.
+  if last.anchor is :once(_) | :yearly(2, 29) { return Season { first, last, years_to_end: 0 } }
 
   // A date falls from one year before its anchor's to two years after.
   for years_to_end in -3..=4 {

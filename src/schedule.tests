@@ -49,6 +49,11 @@ test "a season with years runs once, however long it is" {
   expect days_in(2029, repairs) == ""
 }
 
+test "a season doesn't wait four years for a leap day" {
+  day_after = DateRule { anchor: :yearly(2, 29), shift: 1 }
+  expect days_in(2029, sundays_in(Season.new(day_after, fixed(2, 29)))) == ""
+}
+
 test "weeks of the month" {
   expect days_in(2028, Schedule { days: :monthly([:fifth], :tuesday) }) == "2/29 5/30 8/29 10/31"
 
