@@ -8,6 +8,12 @@
   free day, and then two years' runs can disagree, against rule 3. With a top-ranked `every day | in
   1 Dec 2026 to 30 Dec 2027`, 2027's note moves a 26 December feast to 1 January 2028, but 2028's
   calendar has nothing then. Mending that takes a new rule, such as refusing a year that's so full.
+- **Should the note list a line that's never due in the year?** It doesn't, so nothing points out a
+  mistyped year, or a season such as `Easter + 1 to 25 Mar`, which is empty nearly every year.
+- **Should a very long service be refused?** `11:00-1:00` is published as 14 hours, though 13:00 was
+  probably meant. A limit would also refuse an all-night vigil.
+- **Does anyone import the file, and not subscribe?** Events have no SEQUENCE, and a program that goes by
+  that alone may ignore a correction. Counting versions would mean reading the last run's file.
 - **Who wins a tie?** Of two observances of one rank that are due on one day, the earlier line keeps it.
 - **One calendar address, or one for each year?** The file is named for its year, so that publishing next
   year's in December can't take this Christmas out of subscribers' calendars. They subscribe once a year.

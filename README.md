@@ -55,19 +55,25 @@ the first can be in any order. A line that begins with `#` is a comment. Save th
 - Indented services belong to the observance above them, and move or are dropped with it.
 - Any other service stays on its day. If it has a rank, it's replaced when the day's observance ranks
   higher and has services of its own. Without a rank it's always held.
-- Services that overlap in one place are both listed, and the note points them out.
+- Services that overlap in one place are both listed, and the note points them out. It goes by typed
+  ends, so it doesn't notice a service that starts in the hour after one with no end.
 
 ## Corrections
 An event is known to subscribers' calendars by the parish's `id`, its name and its year (or its day,
 for an `every` line). So you can correct its time, place, note, rank or `on` date and run the command
-again. Never change the parish's `id`. To rename a line, add `| id` and its old name.
+again, as long as the date is counted from the same year (`1 Jan` and `25 Dec + 7` aren't). Never change
+the parish's `id`. To rename a line, add `| id` and its old name.
+
+To change the time for just one week, add `| except 5 Mar 2028` to the line, and type it again with
+`every Sunday | in 5 Mar 2028` and the new time. An `on` line would be a new event to subscribers.
 
 Two services of one name on one day, such as two Sunday Masses, need telling apart, and so do two `on`
-lines of one name in one year. The command asks you to give one of them an `id`.
+lines of one name in one year. The command asks you to give one of them an `id`. If the other is
+already published, give it to the new one, whichever line is named.
 
 ## What's proved
 The proofs start from your file as it was read, and from the days that each line is due. They're about
-runs that finish, and don't rule out a crash.
+runs that succeed, so they rule out neither a crash nor the refusal of a good file.
 
 **Clashes**, by your ranks:
 - A transferred observance never takes a day on which one of equal or higher rank is due, and no day
@@ -88,7 +94,8 @@ runs that finish, and don't rule out a crash.
   counted from the same year.
 - Unfolding and unescaping the file gives back the parish's name, and each event's identifier, name,
   place and note. A service with no place of its own has the parish's.
-- Every line fits in 75 bytes, and a long one is cut only between characters.
+- Every line fits in 75 bytes, and a long one is cut only between characters. An accent that's stored
+  apart from its letter counts as a character, and unfolding joins the two again.
 
 **And elsewhere:**
 - Easter is a Sunday from 22 March to 25 April.
