@@ -1,9 +1,6 @@
 # Notes
 
 ## Open questions
-- **What is a "free" day?** Here it's a day with no observance of equal or higher rank, so a transferred
-  feast can take the day of a lower one. The spec forbids only displacing an equal or a higher one.
-  So only an observance of equal or higher rank on Sundays keeps a transfer off them.
 - **How long may a transfer wait?** A run looks back one year. That's enough unless a whole year has no
   free day, and then two years' runs can disagree, against rule 3. With a top-ranked `every day | in
   1 Dec 2026 to 30 Dec 2027`, 2027's note moves a 26 December feast to 1 January 2028, but 2028's
@@ -12,12 +9,6 @@
   mistyped year, or a season such as `Easter + 1 to 25 Mar`, which is empty nearly every year.
 - **Should a very long service be refused?** `11:00-1:00` is published as 14 hours, though 13:00 was
   probably meant. A limit would also refuse an all-night vigil.
-- **Does anyone import the file, and not subscribe?** Events have no SEQUENCE, and a program that goes by
-  that alone may ignore a correction. Counting versions would mean reading the last run's file.
-- **Who wins a tie?** Of two observances of one rank that are due on one day, the earlier line keeps it.
-- **One calendar address, or one for each year?** The file is named for its year, so that publishing next
-  year's in December can't take this Christmas out of subscribers' calendars. They subscribe once a year.
-- **Which Easter?** The Western one, in the Gregorian calendar. The Orthodox date isn't offered.
 
 ## Rules that must always hold
 1. A transferred observance never displaces one of equal or higher rank.
@@ -29,6 +20,11 @@
 6. If my file has a mistake, I'm told its line, and what I've already published is left alone.
 
 ## Other rules
+- A free day is one with no observance of equal or higher rank. So a transfer can take the day of a lower
+  one, and only an observance of equal or higher rank on Sundays keeps it off them.
+- Of two observances of one rank that are due on one day, the earlier line keeps it.
+- Easter is the Western one, in the Gregorian calendar.
+- Each year has its own calendar file, so publishing next year's can't take this Christmas away.
 - The year is from 1583 to 9990, and a date is counted at most 365 days from Easter or a fixed day.
 - A date can have a weekday or a `+` or `-`, but not both, since that could be read two ways.
 - The month can come before its day, but not with a `-`, since `Dec 17-23` could be a run of days.
@@ -49,7 +45,8 @@
   skip is put forward with them, one that comes twice is the first, and the note mentions both.
 - An end that's before the start is on the next day. A service with no typed end overlaps another only
   if it starts with it or during it.
-- Each run stamps every event with the time, which marks it as the newer version. There's no SEQUENCE.
+- The calendar file is for subscribing to, and has no SEQUENCE. Each run stamps every event with the time,
+  which marks it as the newer version.
 - A year with no events is refused, with exit code 1. So is an output that would overwrite the parish's
   file, with 2.
 - Each file is replaced whole, and two runs into one folder take turns. A run that's cut off may leave

@@ -9,8 +9,13 @@ into a year's iCalendar file, monthly lists for the website, and a note that exp
 That writes `2028.ics`, `2028-01.html` to `2028-12.html` and `2028-clashes.txt` in `site`. Read the
 note before you publish. Next December, run it on the same file with the next year.
 
+Each year has its own calendar file, which is for subscribing to. It has no SEQUENCE, so a program that
+imports it, and doesn't subscribe, may ignore a correction.
+
 It exits with 1 if your file has mistakes, which it lists by line, with 2 for a wrong command or a
-file that it can't read, and with 3 if it couldn't write everything.
+file that it can't read, and with 3 if it couldn't write every file. If standard output can't be written,
+as when it's full or closed, it exits with 101, or a shell gives 141 if it's a pipe whose reader has gone.
+The files have all been written by then.
 
 ## The file
 
@@ -34,7 +39,7 @@ file that it can't read, and with 3 if it couldn't write everything.
 
 The `parish` line comes first, and a rank or a season comes before the lines that use it. Parts after
 the first can be in any order. A line that begins with `#` is a comment. Save the file as UTF-8.
-[examples/st-annes.txt](examples/st-annes.txt) is a whole parish.
+Easter is the Western one. [examples/st-annes.txt](examples/st-annes.txt) is a whole parish.
 
 | Part | Examples |
 |-|-|

@@ -25,6 +25,9 @@ END
 expect_exit 0 "$PROGRAM" parish.txt 2028 --out site/calendar
 expect_text site/calendar/2028.ics 'DTSTART:20280416T110000Z'
 
+expect_exit 101 sh -c '"$PROGRAM" parish.txt 2028 --out unseen >&-'
+expect_text unseen/2028-12.html 'December 2028'
+
 cp site/calendar/2028.ics published
 echo 'service Vespers | on 31 Apr | 18:00' >> parish.txt
 expect_exit 1 "$PROGRAM" parish.txt 2028 --out site/calendar
