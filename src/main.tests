@@ -74,6 +74,35 @@ test "mistakes are reported, and what's published is left alone" with scenarios 
   })
 }
 
+const jubilee = """
+  parish St Anne's | id stannes.example | zone Europe/London | at Church
+  rank Top
+  rank Festival | moves
+  observance Jubilee | every day | in 1 Dec 2026 to 30 Dec 2027 | rank Top
+  observance St Stephen | on 26 Dec | rank Festival
+  service Mass | every Sunday | 10:00
+  """
+
+test "a year that's too full for its transfers is refused, and the one before isn't"
+    with scenarios {
+  with_tool(() => {
+    write_file("in", jubilee)
+    expect run_command("in 2027 -o out") == CommandResult {
+      exit_code: 1,
+      stderr: """
+        parish-year: line 5: 2027 is too full for its transfers: every day ends with an observance waiting for a free day, and "St Stephen" is still waiting on 31 December
+        parish-year: nothing was written
+
+        """,
+    }
+
+    expect read_file("out/2027.ics") is none
+    expect run_command("in 2026 -o out") == CommandResult {
+      stdout: "Wrote 2026.ics with 83 events, and 12 monthly lists.\n2026-clashes.txt explains 1 clash.\n",
+    }
+  })
+}
+
 test "the parish's own file is never overwritten" with scenarios {
   with_tool(() => {
     write_file("out/2028.ics", typed)
