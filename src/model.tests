@@ -19,6 +19,7 @@ pub type Days =
   | every_week(Weekday, except: Season?)
   | every_week_in(Weekday, Season)
   | every_day_in(Season, except: Season?)
+  | all_2027(first: Offset, last: Offset)  // Give or take a day or two at each end.
 
 pub table Season | typed: Str {
   christmas      | "29 Dec to 3 Jan"
@@ -126,6 +127,7 @@ fn Days.typed(self) -> Text {
     :every_week(day, except) => "every {weekdays[day - 1]}{part("except", except?.name)}"
     :every_week_in(day, season) => "every {weekdays[day - 1]} | in {season.name}"
     :every_day_in(season, except) => "every day | in {season.name}{part("except", except?.name)}"
+    :all_2027(first, last) => "every day | in 1 Jan 2027 {signed(first)} to 31 Dec 2027 {signed(last)}"
   }
 }
 
@@ -160,6 +162,7 @@ fn Days.has(self, date: Date) -> Bool {
     :every_week(day, except) => date.weekday() == day and not is_in(except, date)
     :every_week_in(day, season) => date.weekday() == day and is_in(season, date)
     :every_day_in(season, except) => is_in(season, date) and not is_in(except, date)
+    :all_2027(first, last) => shifted(date, -first).year >= 2027 and shifted(date, -last).year <= 2027
   }
 }
 
@@ -188,17 +191,30 @@ fn Parish.due_on(self, date: Date) -> List<Due> {
   due
 }
 
+// `left_waiting` has the earliest line that's waiting as a day ends, if any is.
+data Walk { holders: Map<Date, Due> = Map(), left_waiting: Map<Date, Int> = Map() }
+
 // Walks through three years, and gives each day to the best of those who are due or still waiting.
-fn Parish.holders(self, year: Year) -> Map<Date, Due> {
-  var holders = Map<Date, Due>(), waiting = List<Due>()
+fn Parish.walk(self, year: Year) -> Walk {
+  var walk = Walk {}, waiting = List<Due>()
   for date in date_of(year - 1, 1, 1).through(date_of(year + 1, 12, 31)) {
     waiting.append(@due_on(date))
     best = waiting.find_min_by(it => (Int(@observances[it.index].rank), it.date != date))
-    if best is some(at) { holders[date] = waiting.remove(at) }
+    if best is some(at) { walk.holders[date] = waiting.remove(at) }
     waiting.retain(it => @observances[it.index].rank.moves)
+    if waiting.min_by(it => it.index) is some(first) {
+      walk.left_waiting[date] = observance_line(first.index)
+    }
   }
 
-  holders
+  walk
+}
+
+// The line that's named, if the year is refused as too full for its transfers.
+pub fn Parish.too_full(self, year: Year) -> Int? {
+  left_waiting = @walk(year).left_waiting
+  days = date_of(year, 1, 1).through(date_of(year, 12, 31))
+  if days.all(date => left_waiting.has(date)) { left_waiting.get(date_of(year, 12, 31)) } else { none }
 }
 
 // What's published
@@ -210,7 +226,7 @@ pub data Listed { hour: Int, entry: Entry, item: Text }
 pub data Published { events: List<Listed> = [], explained: List<Text> = [] }
 
 pub fn Parish.published(self, year: Year) -> Published {
-  holders = @holders(year)
+  holders = @walk(year).holders
   var published = Published { explained: @lost_days(holders, year) }
   for date in date_of(year, 1, 1).through(date_of(year, 12, 31)) {
     holder = holders.get(date)

@@ -155,7 +155,20 @@ test "the calendar matches a model, and the note explains all that's missing or 
   }
 }
 
+fn refused_lines(typed: Str, year: dates.Year) -> List<Int> {
+  _ = make(typed, year, Moment.epoch()) catch parish_file.Mistakes(mistakes) {
+    return mistakes.lines.map(it => it.line)
+  }
+
+  []
+}
+
 fn matches_the_model(parish: model.Parish, year: model.Year) {
+  if parish.too_full(year) is some(line) {
+    expect refused_lines(parish.typed(), year) == [line]
+    return
+  }
+
   expected = parish.published(year)
   made = make(parish.typed(), year, Moment.epoch()) catch EmptyYear(_) {
     expect expected.events.is_empty()
@@ -186,4 +199,48 @@ test "all that's published for a drawn parish matches the model" (
 ) {
   set_time_limit(120s)
   matches_the_model(parish, year)
+}
+
+// A jubilee of the top rank has about all of 2027, and feasts are due around each new year.
+data Crowded { first: model.Offset, last: model.Offset, feasts: YearlyFeasts }
+type YearlyFeasts = List<(model.Offset, model.Rank)> where 1 <= it.size <= 4
+
+fn observance_on(take days: model.Days, rank: model.Rank) -> model.Observance {
+  label = model.Label { name: :plain, note: none, has_id: false }
+  model.Observance { label, days, rank, is_listed: true, service: none }
+}
+
+fn Crowded.parish(self) -> model.Parish {
+  jubilee = observance_on(:all_2027(@first, @last), :great)
+  feasts = @feasts.map(((offset, rank)) => observance_on(:new_year(offset), rank))
+  model.Parish { name: :plain, place: none, observances: feasts + [jubilee], services: [] }
+}
+
+test "a crowded year is refused or published as in the model" (crowded: Crowded, year: model.Year) {
+  set_time_limit(120s)
+  matches_the_model(crowded.parish(), year)
+}
+
+// The note's entries for all that's due in `year` and isn't done with by its end.
+fn carried_over(note: Str, year: Int) -> List<Text> {
+  read_note(note).filter(entry => {
+    opening = entry.cut_text(". The day goes to ").0
+    opening.contains(" {year}: ") and opening.ends_with(" {year + 1}")
+  })
+}
+
+test "two years that are both written agree on every transfer across their new year" (
+  crowded: Crowded,
+) {
+  set_time_limit(120s)
+  typed = crowded.parish().typed()
+  for year in 2026..=2027 {
+    earlier = make(typed, year, Moment.epoch()) catch _ { continue }
+    later = make(typed, year + 1, Moment.epoch()) catch _ { continue }
+    promised = carried_over(contents_of(earlier, "{year}-clashes.txt"), year)
+    expect carried_over(contents_of(later, "{year + 1}-clashes.txt"), year) == promised
+
+    arrivals = read_calendar(contents_of(later, "{year + 1}.ics")).entries
+    expect arrivals.count(it => (it.description else "").ends_with(" {year}")) == promised.size
+  }
 }
