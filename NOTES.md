@@ -1,10 +1,6 @@
 # Notes
 
 ## Open questions
-- **How long may a transfer wait?** A run looks back one year. That's enough unless a whole year has no
-  free day, and then two years' runs can disagree, against rule 3. With a top-ranked `every day | in
-  1 Dec 2026 to 30 Dec 2027`, 2027's note moves a 26 December feast to 1 January 2028, but 2028's
-  calendar has nothing then. Mending that takes a new rule, such as refusing a year that's so full.
 - **Should the note list a line that's never due in the year?** It doesn't, so nothing points out a
   mistyped year, or a season such as `Easter + 1 to 25 Mar`, which is empty nearly every year.
 - **Should a very long service be refused?** `11:00-1:00` is published as 14 hours, though 13:00 was
@@ -18,6 +14,7 @@
 4. An event keeps its identifier when I correct its time, and no two events in a file share one.
 5. Folding a long line never splits a character, and my text reads back as I typed it.
 6. If my file has a mistake, I'm told its line, and what I've already published is left alone.
+7. If two years in a row are both written from one file, they agree on every transfer across their new year.
 
 ## Other rules
 - A free day is one with no observance of equal or higher rank. So a transfer can take the day of a lower
@@ -40,6 +37,8 @@
 - In every text, a run of spaces, tabs or no-break spaces is published as one space.
 - The years before and after are settled too, so a transfer can cross the new year, and both years'
   notes explain it. An observance with no free day by the end of the next year is dropped, with a note.
+- An observance is waiting when the day that it lost ends, but not when its new day ends. Only the year
+  that's asked for is judged too full, and it counts what was due from 1 January of the year before.
 - The zone is a region and a city, or `UTC`. `GMT` and `EST` are refused, since they have no summer time.
 - The calendar gives times in UTC, by the time zone rules built into the program. A start that the clocks
   skip is put forward with them, one that comes twice is the first, and the note mentions both.

@@ -57,6 +57,8 @@ Easter is the Western one. [examples/st-annes.txt](examples/st-annes.txt) is a w
 - The others are dropped, unless their rank `moves`. Those go to the next day that has no observance
   of equal or higher rank, and may displace a lower one there. Of two that wait, the higher goes first,
   and then the one that was due first.
+- A year is refused as too full if every one of its days ends with some observance still waiting. The
+  command names the earliest line that's waiting on 31 December.
 - Indented services belong to the observance above them, and move or are dropped with it.
 - Any other service stays on its day. If it has a rank, it's replaced when the day's observance ranks
   higher and has services of its own. Without a rank it's always held.
@@ -86,6 +88,8 @@ runs that succeed, so they rule out neither a crash nor the refusal of a good fi
 - One loses its day only to a higher rank, or to an equal that's due on it too. It moves only if its
   rank does, only forward, and only past days that an equal or a higher rank holds. If its rank moves,
   it's dropped only when they hold every day to the end of the next year.
+- No year is written if each of its days ends with an observance waiting. The check for that picks out
+  no other year, and finds the earliest line that's waiting on 31 December.
 - Any service that isn't indented is held on each day that it's due, unless it has a rank and that
   day's observance ranks higher and has services of its own.
 - The note has an entry for each of the year's observances that's moved or dropped, each that's moved
@@ -115,7 +119,7 @@ runs that succeed, so they rule out neither a crash nor the refusal of a good fi
 - How dates and times are written in the calendar file, with time zones, and the order of its events.
 - That identifiers are the same as earlier versions of the program made.
 - The monthly lists, and the note's words, overlaps and changes of the clocks.
-- That one year's run agrees with the next. It may not after a year with no free day (see NOTES.md).
+- That two years in a row, if both are written, agree on every transfer across their new year.
 - Saving the files, with a full disk, a run that's cut off, or two runs at once.
 
 One test draws whole parishes, with `every` lines, seasons and clashes around Easter and the new year.

@@ -53,7 +53,7 @@ test "a tie is explained, in both years if the transfer crosses the new year" {
 }
 
 test "an observance that finds no free day is explained" {
-  lines = "observance A | every day | rank Principal\nobservance B | on 1 May | rank Festival"
+  lines = "observance A | every day | rank Principal\nobservance B | on 1 May 2028 | rank Festival"
   expect note_for(2028, lines).contains(
     "B (Festival, line 7) is not kept, since no day is free for it up to the end of 2029."
   )

@@ -103,6 +103,26 @@ test "a year that's too full for its transfers is refused, and the one before is
   })
 }
 
+fn dedication_on(date: Str) -> Text {
+  jubilee
+    .replace("1 Dec 2026 to 30 Dec 2027", "1 Jan 2027 to 31 Dec 2027")
+    .replace("St Stephen | on 26 Dec", "Dedication | on {date}")
+}
+
+test "a year with an observance on every day needs one day that ends with none waiting"
+    with scenarios {
+  with_tool(() => {
+    write_file("in", dedication_on("1 Jan 2027"))
+    refused = run_command("in 2027 -o out")
+    expect refused.exit_code == 1 and refused.stdout == "" and refused.stderr.contains("line 5: ")
+
+    write_file("in", dedication_on("2 Jan 2027"))
+    expect run_command("in 2027 -o out") == CommandResult {
+      stdout: "Wrote 2027.ics with 417 events, and 12 monthly lists.\n2027-clashes.txt explains 1 clash.\n",
+    }
+  })
+}
+
 test "the parish's own file is never overwritten" with scenarios {
   with_tool(() => {
     write_file("out/2028.ics", typed)

@@ -127,7 +127,8 @@ fn Days.typed(self) -> Text {
     :every_week(day, except) => "every {weekdays[day - 1]}{part("except", except?.name)}"
     :every_week_in(day, season) => "every {weekdays[day - 1]} | in {season.name}"
     :every_day_in(season, except) => "every day | in {season.name}{part("except", except?.name)}"
-    :all_2027(first, last) => "every day | in 1 Jan 2027 {signed(first)} to 31 Dec 2027 {signed(last)}"
+    :all_2027(first, last) =>
+      "every day | in 1 Jan 2027 {signed(first)} to 31 Dec 2027 {signed(last)}"
   }
 }
 
@@ -162,7 +163,8 @@ fn Days.has(self, date: Date) -> Bool {
     :every_week(day, except) => date.weekday() == day and not is_in(except, date)
     :every_week_in(day, season) => date.weekday() == day and is_in(season, date)
     :every_day_in(season, except) => is_in(season, date) and not is_in(except, date)
-    :all_2027(first, last) => shifted(date, -first).year >= 2027 and shifted(date, -last).year <= 2027
+    :all_2027(first, last) =>
+      shifted(date, -first).year >= 2027 and shifted(date, -last).year <= 2027
   }
 }
 
@@ -214,7 +216,11 @@ fn Parish.walk(self, year: Year) -> Walk {
 pub fn Parish.too_full(self, year: Year) -> Int? {
   left_waiting = @walk(year).left_waiting
   days = date_of(year, 1, 1).through(date_of(year, 12, 31))
-  if days.all(date => left_waiting.has(date)) { left_waiting.get(date_of(year, 12, 31)) } else { none }
+  if days.all(date => left_waiting.has(date)) {
+    left_waiting.get(date_of(year, 12, 31))
+  } else {
+    none
+  }
 }
 
 // What's published

@@ -1,7 +1,7 @@
 // Puts a parish's observances on the days of a year.
 import time { Date }
 import ./dates
-import ./parish { Observance, Parish }
+import ./parish { Label, Observance, Parish }
 import ./precedence { Bid }
 import ./schedule { Occurrence, Span }
 
@@ -16,6 +16,8 @@ pub type Placements {
   pub readonly all: List<Placement>,  // In order of the day that they're due, and then of line.
   holders: List<Size?>,
 }
+  claim @year.first <= @year.last
+
   // `holders` agrees with `all`, so no day has two observances.
   claim every i, placement in @all {
     if placement.kept_on is some(date) {
@@ -41,7 +43,7 @@ pub type Placements {
   }
 
 // The years on both sides are settled too, so that a transfer across the new year shows up in
-// exactly one year's calendar. NOTES.md says how a year with no free day can defeat that.
+// exactly one year's calendar, unless `too_full` refuses one of the two years.
 pub fn place(parish: Parish, year: dates.Year) -> Placements {
   claim result.year == schedule.whole_years(year, year)
   claim result.period == schedule.whole_years(year - 1, year + 1)
@@ -103,6 +105,52 @@ pub fn Placements.holder(self, date: Date) -> read Placement? {
 
   index = try @holders[time.days_between(@period.first, date)]
   @all[index]
+}
+
+// If every day of the year ends with some observance waiting, returns the earliest line that still
+// waits on the last. Next year's run starts from this 1 January with nothing waiting, so it only
+// falls into step with this one after a day that ends that way.
+pub fn too_full(parish: Parish, placements: Placements) -> Label? {
+  claim (result is not none) == is_never_clear(parish, placements)
+  claim if result is some(named) {
+    (any it in placements.all {
+      it.observance.label == named and is_waiting(parish, it, placements.year.last)
+    })
+      and every it in placements.all {
+        if is_waiting(parish, it, placements.year.last) { named.line <= it.observance.label.line }
+      }
+  }
+
+  year = placements.year
+  delayed = placements.all.filter(it => {
+    parish.ranks[it.observance.rank].moves and it.kept_on != it.due.date
+  })
+
+  for date in year.first.through(year.last) {
+    if not delayed.any(it => it.is_outstanding(date)) { return none }
+  }
+
+  left = delayed.filter(it => it.is_outstanding(year.last))
+  left.min_by(it => it.observance.label.line)?.observance.label
+}
+
+// It has been due by the end of this day, and hasn't been kept.
+fn Placement.is_outstanding(self, date: Date) -> Bool {
+  @due.date <= date and not (@kept_on is some(day) and day <= date)
+}
+
+pub spec fn is_never_clear(parish: Parish, placements: Placements) -> Bool {
+  every date in placements.year.first.through(placements.year.last) {
+    any placement in placements.all { is_waiting(parish, placement, date) }
+  }
+}
+
+// One is waiting when the day that it lost ends, but not when its new day ends.
+spec fn is_waiting(parish: Parish, placement: Placement, date: Date) -> Bool {
+  rank_moves(parish, placement) and match placement.kept_on {
+    some(new_day) => placement.due.date <= date < new_day
+    none => placement.due.date <= date
+  }
 }
 
 spec fn rank_moves(parish: Parish, placement: Placement) -> Bool {

@@ -47,7 +47,7 @@ test "a transfer across the new year is in one year only" {
   expect kept(2029, lines) == "1/1 Naming, 1/2 Sylvester, 12/30 Holy Family, 12/31 Sylvester"
 }
 
-// The later run doesn't see what has been waiting since 2026, which NOTES.md asks the owner about.
+// The later run doesn't see what has been waiting since 2026, so it may differ before that day.
 test "two years' runs agree on every day after one that's empty" (drawn: model.Parish) {
   parish = parish_file.read(drawn.typed())
   (earlier, later) = (place(parish, 2027), place(parish, 2028))
@@ -57,6 +57,35 @@ test "two years' runs agree on every day after one that's empty" (drawn: model.P
     expect earlier.holder(date)?.observance.label == later.holder(date)?.observance.label
     expect earlier.holder(date)?.due == later.holder(date)?.due
   }
+}
+
+fn too_full_line(year: dates.Year, lines: Str) -> Int? {
+  parish = parish_with(lines)
+  too_full(parish, place(parish, year))?.line
+}
+
+const all_2027 = "observance Jubilee | every day | in 1 Jan 2027 to 31 Dec 2027 | rank Principal"
+
+test "an observance waits from the end of the day that it lost until its new day" {
+  expect too_full_line(2027, "{all_2027}\nobservance A | on 1 Jan 2027 | rank Festival") == 7
+  expect too_full_line(2027, "{all_2027}\nobservance A | on 2 Jan 2027 | rank Festival") is none
+  expect too_full_line(2027, "{all_2027}\nobservance A | on 1 Jan 2027 | rank Memorial") is none
+
+  shorter = all_2027.replace("31 Dec", "30 Dec")
+  expect too_full_line(2027, "{shorter}\nobservance A | on 1 Jan 2027 | rank Festival") is none
+}
+
+test "a year is too full though no one observance waits throughout, and the earliest line is named" {
+  lines = """
+    observance Spring | on 1 Jan 2027 | rank Festival
+    observance Winter | on 1 Dec 2027 | rank Festival
+    observance Summer | on 1 Jun 2027 | rank Festival
+    {all_2027} | except 1 Jul
+    """
+
+  expect too_full_line(2027, lines) == 7
+  expect too_full_line(2027, lines.replace("1 Jun", "2 Jul")) is none
+  expect too_full_line(each(2026, 2028), lines) is none
 }
 
 test "the furthest dates in the first and last years cause no panic" {

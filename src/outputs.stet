@@ -28,8 +28,21 @@ pub fn make(typed: [u8], year: dates.Year, now: Moment) -> Outputs {
       }
   }
 
+  // Some day of the year ends with no observance waiting.
+  claim if succeeds {
+    source = parish_file.read(typed)
+    not observances.is_never_clear(source, observances.place(source, year))
+  }
+
   parish = parish_file.read(typed)
   placements = observances.place(parish, year)
+  if observances.too_full(parish, placements) is some(waiting) {
+    fail parish_file.one_mistake(
+      waiting.line,
+      "{year} is too full for its transfers: every day ends with an observance waiting for a free day, and \"{waiting.name}\" is still waiting on 31 December",
+    )
+  }
+
   planned = agenda.draw_up(parish, placements)
   if planned.events.is_empty() { fail EmptyYear {} }
   clashes = clash_note.find(parish, placements, planned)

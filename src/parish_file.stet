@@ -53,7 +53,7 @@ fn check_breaks(lines: [Line]) {
   }
 }
 
-fn one_mistake(line: Int, message: Str) -> Mistakes {
+pub fn one_mistake(line: Int, message: Str) -> Mistakes {
   Mistakes { lines: [LineMistake { line, message }] }
 }
 
