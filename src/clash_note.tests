@@ -52,6 +52,15 @@ test "a tie is explained, in both years if the transfer crosses the new year" {
   expect note_for(2026, lines) == "St Anne's: 0 clashes in 2026"
 }
 
+test "a run of taken days that ends in a later year gives both years" {
+  note = note_for(2026, """
+    observance Jubilee | every day | in 1 Dec 2026 to 30 Dec 2027 | rank Principal
+    observance St Stephen | on 26 Dec | rank Festival
+    """)
+  expect note.lines().last()
+    == "  27 December 2026 to 30 December 2027 are taken by Jubilee (Principal, line 6)."
+}
+
 test "an observance that finds no free day is explained" {
   lines = "observance A | every day | rank Principal\nobservance B | on 1 May 2028 | rank Festival"
   expect note_for(2028, lines).contains(
