@@ -1,3 +1,4 @@
+import time
 import ./samples { parish_with }
 
 fn note_for(year: dates.Year, lines: Str) -> Text {
@@ -59,6 +60,29 @@ test "a run of taken days that ends in a later year gives both years" {
     """)
   expect note.lines().last()
     == "  27 December 2026 to 30 December 2027 are taken by Jubilee (Principal, line 6)."
+}
+
+// A feast is due in the last days of 2026, and a closure takes that day and some after it.
+type DayOfDecember = Int where 27 <= it <= 31
+type RunLength = Int where 2 <= it <= 364
+
+test "a run of taken days has its years just when it ends in a later one than it begins" (
+  day: DayOfDecember,
+  length: RunLength,
+) {
+  due = Date { year: 2026, month: 12, day }
+  (first, last) = (dates.plus_days(due, 1), dates.plus_days(due, length))
+  note = note_for(2026, """
+    observance Closure | every day | in {day} Dec 2026 to {day} Dec 2026 + {length} | rank Principal
+    observance Feast | on {day} Dec 2026 | rank Festival
+    """)
+
+  ends = [first, last].map(date => {
+    "{date.day} {time.month_names[date.month - 1]}"
+      + if first.year == last.year { "" } else { " {date.year}" }
+  })
+
+  expect note.lines().last() == "  {ends.join(" to ")} are taken by Closure (Principal, line 6)."
 }
 
 test "an observance that finds no free day is explained" {
