@@ -39,6 +39,7 @@
   notes explain it. An observance with no free day by the end of the next year is dropped, with a note.
 - An observance is waiting when the day that it lost ends, but not when its new day ends. Only the year
   that's asked for is judged too full, and it counts what was due from 1 January of the year before.
+- In the note, a run of taken days gives both its years if it ends in a later year than it begins.
 - The zone is a region and a city, or `UTC`. `GMT` and `EST` are refused, since they have no summer time.
 - The calendar gives times in UTC, by the time zone rules built into the program. A start that the clocks
   skip is put forward with them, one that comes twice is the first, and the note mentions both.

@@ -91,10 +91,13 @@ fn days_passed(parish: Parish, placements: Placements, due: Date, kept_on: Date)
   between = dates.plus_days(due, 1).through(dates.plus_days(kept_on, -1))
   between.chunks_by(date => holder_of(placements, date).observance.label.line).map(run => {
     holder = describe(parish, holder_of(placements, run[0]))
+    (first, last) = (run[0], run[run.size - 1])
     if run.size == 1 {
-      "{day_and_month(run[0])} is taken by {holder}."
+      "{day_and_month(first)} is taken by {holder}."
+    } else if first.year == last.year {
+      "{day_and_month(first)} to {day_and_month(last)} are taken by {holder}."
     } else {
-      "{day_and_month(run[0])} to {day_and_month(run[run.size - 1])} are taken by {holder}."
+      "{with_year(first)} to {with_year(last)} are taken by {holder}."
     }
   })
 }
@@ -176,6 +179,8 @@ fn source(parish: Parish, rank: Size, label: Label) -> Text {
 }
 
 fn day_and_month(date: Date) -> Text { "{date.day} {dates.month_name(date.month)}" }
+
+fn with_year(date: Date) -> Text { "{day_and_month(date)} {date.year}" }
 
 spec fn needs_explaining(placement: Placement, year: Span) -> Bool {
   due = placement.due.date
