@@ -123,6 +123,42 @@ test "a year with an observance on every day needs one day that ends with none w
   })
 }
 
+test "an end at 1:00 for 13:00 is refused, but not a night's watch or a long day" with scenarios {
+  with_tool(() => {
+    write_file(
+      "in",
+      """
+        parish St Anne's | id stannes.example | zone Europe/London | at Church
+        rank Festival
+        service Mass | every Sunday | 10:00
+        observance Harvest | on first Sunday of Oct | rank Festival
+          service Eucharist and Lunch | 11:00-1:00
+        """,
+    )
+    expect run_command("in 2027 -o out") == CommandResult {
+      exit_code: 1,
+      stderr: """
+        parish-year: line 5: "11:00-1:00" would end the next day, more than 12 hours after it starts. Use the 24-hour clock, where 1 pm is 13:00, or type a longer vigil as two services
+        parish-year: nothing was written
+
+        """,
+    }
+
+    // The clocks go back that night, so the watch really lasts 13 hours.
+    write_file(
+      "in",
+      """
+        parish St Anne's | id stannes.example | zone Europe/London | at Church
+        service Night Watch | on 30 Oct | 20:00-8:00
+        service Day of Prayer | on 4 Sep | 8:00-21:00
+        """,
+    )
+    expect run_command("in 2027 -o out") == CommandResult {
+      stdout: "Wrote 2027.ics with 2 events, and 12 monthly lists.\n2027-clashes.txt explains 0 clashes.\n",
+    }
+  })
+}
+
 test "the parish's own file is never overwritten" with scenarios {
   with_tool(() => {
     write_file("out/2028.ics", typed)
