@@ -211,6 +211,11 @@ fn monthly(text: Str) -> Days? {
 
 // Reads "10:30" or "10:30-11:45".
 pub fn read_times(phrase: Str) -> Times {
+  // A service that ends on the next day lasts 12 hours at most.
+  claim if succeeds and result.end is some(end) {
+    end > result.start or end + 24 * 60 - result.start <= 12 * 60
+  }
+
   text = normalize(phrase)
   times = times_named(text.words().list())
     else fail mistake("\"{phrase}\" isn't a time on the 24-hour clock, like 18:30 or 9:00-10:15")

@@ -133,3 +133,28 @@ test "times" {
     each("9", "9:5", "9:60", "24:00", "6:30pm", "9:00-", "9:00-9:00")
   ) fails Mistake { .. }
 }
+
+type Afternoon = Int where 13 * 60 <= it < 24 * 60
+type UnderTwelveHours = Int where 0 < it < 12 * 60
+
+fn typed_time(minutes: Int) -> Text { "{minutes / 60}:{(minutes % 60).zero_pad(2)}" }
+
+test "an afternoon's or evening's end that's typed on the 12-hour clock is refused" (
+  end: Afternoon,
+  length: UnderTwelveHours,
+) {
+  start = typed_time(end - length)
+  expect read_times("{start}-{typed_time(end)}").minutes() == length
+  expect read_times("{start}-{typed_time(end - 12 * 60)}") fails Mistake { .. }
+}
+
+test "from every start, a service can last to the end of its day, or 12 hours, and no longer" {
+  for start in 0..24 * 60 {
+    longest = max(24 * 60 - 1 - start, 12 * 60)
+    expect read_times("{typed_time(start)}-{typed_time((start + longest) % (24 * 60))}").minutes()
+      == longest
+    expect read_times(
+      "{typed_time(start)}-{typed_time((start + longest + 1) % (24 * 60))}"
+    ) fails Mistake { .. }
+  }
+}
