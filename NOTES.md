@@ -3,8 +3,6 @@
 ## Open questions
 - **Should the note list a line that's never due in the year?** It doesn't, so nothing points out a
   mistyped year, or a season such as `Easter + 1 to 25 Mar`, which is empty nearly every year.
-- **Should a very long service be refused?** `11:00-1:00` is published as 14 hours, though 13:00 was
-  probably meant. A limit would also refuse an all-night vigil.
 
 ## Rules that must always hold
 1. A transferred observance never displaces one of equal or higher rank.
@@ -43,8 +41,8 @@
 - The zone is a region and a city, or `UTC`. `GMT` and `EST` are refused, since they have no summer time.
 - The calendar gives times in UTC, by the time zone rules built into the program. A start that the clocks
   skip is put forward with them, one that comes twice is the first, and the note mentions both.
-- An end that's before the start is on the next day. A service with no typed end overlaps another only
-  if it starts with it or during it.
+- An end that's before the start is on the next day, even `0:00`, so `11:00-0:00` is refused as too long.
+- A service with no typed end overlaps another only if it starts with it or during it.
 - The calendar file is for subscribing to, and has no SEQUENCE. Each run stamps every event with the time,
   which marks it as the newer version.
 - A year with no events is refused, with exit code 1. So is an output that would overwrite the parish's

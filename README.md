@@ -52,6 +52,10 @@ Easter is the Western one. [examples/st-annes.txt](examples/st-annes.txt) is a w
 | An identifier | `id early` (see below) |
 | `unlisted` | The observance holds its day, but only its services are shown |
 
+A service that ends on the next day can last 12 hours at most, by its typed times, whatever the clocks do
+that night. So `20:00-8:00` is fine, but `11:00-1:00` is refused, since you probably meant `11:00-13:00`.
+Type a longer vigil as two services with different names or ids, such as `18:00-20:00` and `20:00-8:00`.
+
 ## Clashes
 - A day has one observance. The highest rank has it, and in a tie the earlier line.
 - The others are dropped, unless their rank `moves`. Those go to the next day that has no observance
@@ -107,6 +111,8 @@ runs that succeed, so they rule out neither a crash nor the refusal of a good fi
   apart from its letter counts as a character, and unfolding joins the two again.
 
 **And elsewhere:**
+- Times that end on the next day, over 12 hours after they start, are never accepted. That every
+  service's line is put to this check is only tested.
 - Easter is a Sunday from 22 March to 25 April.
 - Nothing is written unless the file has been read and the year worked out without a reported mistake.
 

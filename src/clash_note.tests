@@ -144,7 +144,10 @@ test "last year's final night has the services that its observance left it" {
 // Services are drawn for the four days from 30 December 2027, in hours from that day's start.
 type StartHour = Int where 0 <= it < 4 * 24
 type Hours = Int where 1 <= it <= 23
+
 data Drawn { start: StartHour, hours: Hours?, is_in_hall: Bool }
+  where (hours else 1) <= 12 or start % 24 + (hours else 1) < 24  // A longer night is refused.
+
 type DrawnServices = List<Drawn> where it.size <= 12
 
 test "each service that starts during another is pointed out once" (drawn: DrawnServices) {

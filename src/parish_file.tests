@@ -219,6 +219,12 @@ test "a line that could be read two ways is refused" {
     """
 }
 
+test "a service that runs too far into the next day is refused, whether it's indented or not" {
+  service = each("  service B | 20:00-8:01", "service B | on 1 May | 20:00-8:01")
+  expect mistakes_in("{heading}rank A\nobservance C | on 1 May | rank A\n{service}")
+    .starts_with("4: \"20:00-8:01\" would end the next day")
+}
+
 test "a control character is refused in every part that's published" {
   line = each("B\u{7}", "B | note a\u{0}", "B | at a\u{7f}")
   expect mistakes_in("{heading}service {line} | on 1 May | 9:00")

@@ -209,6 +209,9 @@ fn monthly(text: Str) -> Days? {
   :monthly(weeks, try weekday_named(try day))
 }
 
+// An end that's on the next day, and later than this, was probably typed on the 12-hour clock.
+const max_overnight_hours = 12
+
 // Reads "10:30" or "10:30-11:45".
 pub fn read_times(phrase: Str) -> Times {
   // A service that ends on the next day lasts 12 hours at most.
@@ -220,6 +223,12 @@ pub fn read_times(phrase: Str) -> Times {
   times = times_named(text.words().list())
     else fail mistake("\"{phrase}\" isn't a time on the 24-hour clock, like 18:30 or 9:00-10:15")
   if times.end == times.start { fail mistake("\"{phrase}\" ends when it begins") }
+  if times.end is some(end) and end < times.start and times.minutes() > max_overnight_hours * 60 {
+    fail mistake(
+      "\"{phrase}\" would end the next day, more than {max_overnight_hours} hours after it starts. Use the 24-hour clock, where 1 pm is 13:00, or type a longer vigil as two services"
+    )
+  }
+
   times
 }
 
