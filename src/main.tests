@@ -159,6 +159,64 @@ test "an end at 1:00 for 13:00 is refused, but not a night's watch or a long day
   })
 }
 
+test "the note ends with the lines that aren't due, and the command counts them" with scenarios {
+  with_tool(() => {
+    write_file(
+      "in",
+      """
+        parish St Anne's | id stannes.example | zone Europe/London | at Church
+        rank Festival
+        service Mass | every Sunday | 10:00
+        service Confirmation | on 17 Jun 2072 | 15:00
+        observance St Oswald | on 29 Feb | rank Festival
+          service Said Eucharist | 9:00
+        observance St Anne | on 26 Jul | rank Festival
+        observance St Joachim | on 26 Jul | rank Festival
+        """,
+    )
+    expect run_command("in 2027 -o out") == CommandResult {
+      stdout: """
+        Wrote 2027.ics with 53 events, and 12 monthly lists.
+        2027-clashes.txt explains 1 clash.
+        2027-clashes.txt also lists 2 lines that aren't due.
+
+        """,
+    }
+
+    expect read_file("out/2027-clashes.txt") == """
+      St Anne's: 1 clash in 2027
+
+      Monday 26 July 2027
+      - St Joachim (Festival, line 8) is not kept, since its rank doesn't move.
+        The day goes to St Anne (Festival, line 7), because it has the same rank and an earlier line.
+
+      Not due in 2027
+      - Confirmation (line 4)
+      - St Oswald (line 5)
+
+      """
+  })
+}
+
+test "an observance that's moved into the year isn't listed as not due" with scenarios {
+  with_tool(() => {
+    write_file("in", dedication_on("2 Jan 2027"))
+    expect run_command("in 2028 -o out") == CommandResult {
+      stdout: """
+        Wrote 2028.ics with 54 events, and 12 monthly lists.
+        2028-clashes.txt explains 1 clash.
+        2028-clashes.txt also lists 1 line that isn't due.
+
+        """,
+    }
+
+    expect lines_starting("- ", "out/2028-clashes.txt") == [
+      "- Dedication (Festival, line 5) is transferred to Saturday 1 January 2028.",
+      "- Jubilee (line 4)",
+    ]
+  })
+}
+
 test "the parish's own file is never overwritten" with scenarios {
   with_tool(() => {
     write_file("out/2028.ics", typed)
