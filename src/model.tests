@@ -223,17 +223,21 @@ pub fn Parish.too_full(self, year: Year) -> Int? {
   }
 }
 
+pub fn Parish.keeps_its_day(self, index: Size, year: Year) -> Bool {
+  @walk(year).holders.any((date, due) => date.year == year and due == Due { index, date })
+}
+
 // What's published
 
 // An event, as the calendar and as the monthly list show it. An observance's hour is -1.
 pub data Listed { hour: Int, entry: Entry, item: Text }
 
 // `explained` has the opening of each of the note's entries about a loss, after its heading's date.
-pub data Published { events: List<Listed> = [], explained: List<Text> = [] }
+pub data Published { events: List<Listed> = [], explained: List<Text> = [], not_due: List<Text> }
 
 pub fn Parish.published(self, year: Year) -> Published {
   holders = @walk(year).holders
-  var published = Published { explained: @lost_days(holders, year) }
+  var published = Published { explained: @lost_days(holders, year), not_due: @not_due(holders, year) }
   for date in date_of(year, 1, 1).through(date_of(year, 12, 31)) {
     holder = holders.get(date)
     var events: List<Listed> = if holder is some(due) { @events_of(due, date) } else { [] }
@@ -285,6 +289,24 @@ fn Parish.lost_days(self, holders: Map<Date, Due>, year: Year) -> List<Text> {
   }
 
   explained
+}
+
+fn Parish.not_due(self, holders: Map<Date, Due>, year: Year) -> List<Text> {
+  days = date_of(year, 1, 1).through(date_of(year, 12, 31))
+  var lines = List<Text>()
+  for i, it in @observances {
+    if not days.any(date => it.days.has(date) or holders.get(date)?.index == i) {
+      lines.push("Not due in {year}: {it.label.title("F{i}")} (line {observance_line(i)})")
+    }
+  }
+
+  for i, it in @services {
+    if not days.any(date => it.days.has(date)) {
+      lines.push("Not due in {year}: {it.service.label.title("S{i}")} (line {@service_line(i)})")
+    }
+  }
+
+  lines
 }
 
 fn Parish.events_of(self, due: Due, date: Date) -> List<Listed> {

@@ -185,9 +185,12 @@ fn matches_the_model(parish: model.Parish, year: model.Year) {
       == expected.events.map(event => event.item).filter(item => item.starts_with(month))
   }
 
-  losses = read_note(contents_of(made, "{year}-clashes.txt"))
-    .filter(it => { not it.ends_with("Both are listed, so please check.") })
+  entries = read_note(contents_of(made, "{year}-clashes.txt"))
+  clash_count = entries.find_where(it => it.starts_with("Not due")) else entries.size
+  expect entries[clash_count..] == expected.not_due
 
+  losses =
+    entries[..clash_count].filter(it => not it.ends_with("Both are listed, so please check."))
   expect losses.size == expected.explained.size
   openings = expected.explained.sorted()
   for i, loss in losses.sorted() { expect loss.first_bytes(openings[i].size) == openings[i] }
@@ -199,6 +202,24 @@ test "all that's published for a drawn parish matches the model" (
 ) {
   set_time_limit(120s)
   matches_the_model(parish, year)
+}
+
+test "each line shows in the calendar or the note, unless it's unlisted and keeps its day" (
+  parish: model.Parish,
+  year: model.Year,
+) {
+  set_time_limit(120s)
+  made = make(parish.typed(), year, Moment.epoch()) catch _ { return }
+
+  // A line's name begins with a tag of its own, such as F2 or S0.
+  names = read_calendar(contents_of(made, "{year}.ics")).entries.map(it => it.name)
+  noted = contents_of(made, "{year}-clashes.txt").lines().filter_map(it => it.strip_prefix("- "))
+  shown = Set.of(names.map(it => copy it.cut(' ').0) + noted.map(it => copy it.cut(' ').0))
+  for i, it in parish.observances {
+    expect shown.has("F{i}") or (not it.is_listed and parish.keeps_its_day(i, year))
+  }
+
+  for i in 0..parish.services.size { expect shown.has("S{i}") }
 }
 
 // A jubilee of the top rank has about all of 2027, and feasts are due around each new year.

@@ -94,7 +94,7 @@ pub fn shown_text(html: Str) -> Text {
   text.replace("&amp;", "&")
 }
 
-// Each entry of the note on one line, after the date that it's under.
+// Each entry of the note on one line, after the heading that it's under.
 pub fn read_note(note: Str) -> List<Text> {
   var entries = List<Text>(), date = ""
   for line in note.lines()[1..] {
