@@ -1,18 +1,19 @@
 # Notes
 
 ## Open questions
-- **Should the note list a line that's never due in the year?** It doesn't, so nothing points out a
-  mistyped year, or a season such as `Easter + 1 to 25 Mar`, which is empty nearly every year.
+None.
 
 ## Rules that must always hold
 1. A transferred observance never displaces one of equal or higher rank.
 2. A day has one observance at most. One that loses its day loses it by my ranks, and if its rank
    moves, it goes to the very next free day.
-3. Nothing that I typed vanishes or moves without the note saying why.
+3. Nothing that I typed vanishes or moves without the note saying why. Each observance and unindented
+   service shows in the year's calendar or its note, unless it's unlisted and keeps its day.
 4. An event keeps its identifier when I correct its time, and no two events in a file share one.
 5. Folding a long line never splits a character, and my text reads back as I typed it.
 6. If my file has a mistake, I'm told its line, and what I've already published is left alone.
 7. If two years in a row are both written from one file, they agree on every transfer across their new year.
+8. A file that's still accepted gives the same events, with the same identifiers, as in earlier versions.
 
 ## Other rules
 - A free day is one with no observance of equal or higher rank. So a transfer can take the day of a lower
@@ -45,7 +46,7 @@
 - A service with no typed end overlaps another only if it starts with it or during it.
 - The calendar file is for subscribing to, and has no SEQUENCE. Each run stamps every event with the time,
   which marks it as the newer version.
-- A year with no events is refused, with exit code 1. So is an output that would overwrite the parish's
-  file, with 2.
+- A year with no events is refused, with exit code 1, and gets no note of its lines that aren't due.
+- An output that would overwrite the parish's file is refused, with exit code 2.
 - Each file is replaced whole, and two runs into one folder take turns. A run that's cut off may leave
   some files old and some new, until it's run again.

@@ -69,6 +69,10 @@ Type a longer vigil as two services with different names or ids, such as `18:00-
 - Services that overlap in one place are both listed, and the note points them out. It goes by typed
   ends, so it doesn't notice a service that starts in the hour after one with no end.
 
+After the clashes, under `Not due in 2028`, the note lists each observance and unindented service that's
+due on no day of the year and isn't moved into it, and the command says how many there are. They aren't
+clashes or mistakes, but look there for a mistyped year.
+
 ## Corrections
 An event is known to subscribers' calendars by the parish's `id`, its name and its year (or its day,
 for an `every` line). So you can correct its time, place, note, rank or `on` date and run the command
@@ -98,6 +102,12 @@ runs that succeed, so they rule out neither a crash nor the refusal of a good fi
   day's observance ranks higher and has services of its own.
 - The note has an entry for each of the year's observances that's moved or dropped, each that's moved
   into the year, and each service that's replaced. What the entry says is only tested.
+
+**No line is lost:**
+- Each observance and unindented service is in the calendar file or the note, unless it's `unlisted` and
+  keeps its day.
+- The lines that are listed as not due are just those that are neither due in the year nor moved into it,
+  in the file's order. How the note lays them out, and the count that's printed, are only tested.
 
 **The calendar file:**
 - It has each observance that's kept in the year, unless it's `unlisted`, with its own services, each

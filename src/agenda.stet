@@ -324,6 +324,9 @@ spec fn belongs_to(event: Event, parish: Parish, placement: Placement) -> Bool {
 // note, rank, line number or transfer goes into it.
 spec fn shows_observance(event: Event, parish: Parish, placement: Placement) -> Bool {
   opaque
+
+  claim if result { event.label == placement.observance.label }
+
   event.id == identify(parish.id, placement.observance.label.id, "", placement.due)
     and event.label == placement.observance.label
     and event.times is none
@@ -352,6 +355,9 @@ spec fn shows_scheduled(
   due: Occurrence,
 ) -> Bool {
   opaque
+
+  claim if result { event.label == scheduled.service.label }
+
   event.id == identify(parish.id, "", scheduled.service.label.id, due)
     and is_as_typed(event, parish, scheduled.service)
     and event.part_of is none

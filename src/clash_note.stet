@@ -1,4 +1,4 @@
-// Explains every clash of the year to the person who keeps the file.
+// Tells the person who keeps the file of every clash of the year, and each line that isn't due.
 import time { Date }
 import unicode
 import ./agenda { Agenda, Event, Replaced, eve_of_year }
@@ -26,9 +26,7 @@ pub fn find(parish: Parish, placements: Placements, agenda: Agenda) -> List<Clas
 
   var clashes = List<Clash>()
   for placement in placements.all {
-    is_of_this_year = placements.year.has(placement.due.date)
-      or (placement.kept_on is some(date) and placements.year.has(date))
-    if is_of_this_year and placement.kept_on != placement.due.date {
+    if is_of_year(placement, placements.year) and placement.kept_on != placement.due.date {
       clashes.push(lost_day(parish, placements, placement))
     }
   }
@@ -41,8 +39,96 @@ pub fn find(parish: Parish, placements: Placements, agenda: Agenda) -> List<Clas
   clashes
 }
 
-pub fn render(parish: Parish, year: dates.Year, clashes: [Clash]) -> Text {
+// The observances and unindented services that are due on no day of the year, and aren't moved into
+// it.
+pub fn not_due(parish: Parish, placements: Placements) -> List<Label> {
+  claim result.map(label => label.line).is_sorted()
+  claim every label in result {
+    (any it in parish.observances { it.label == label and not touches_year(placements, label) })
+      or any it in parish.services {
+        it.service.label == label and it.schedule.occurrences(placements.year).is_empty()
+      }
+  }
+
+  claim every it in parish.observances {
+    result.has(it.label) or touches_year(placements, it.label)
+  }
+
+  claim every it in parish.services {
+    result.has(it.service.label) or not it.schedule.occurrences(placements.year).is_empty()
+  }
+
+  present = observances_of_year(placements)
+  feasts = parish.observances.filter(it => not present.has(it.label))
+  services = parish.services.filter(it => it.schedule.occurrences(placements.year).is_empty())
+  labels = feasts.map(it => it.label) + services.map(it => it.service.label)
+  labels.sorted_by(label => label.line)
+}
+
+fn observances_of_year(placements: Placements) -> Set<Label> {
+  claim every label: Label { result.has(label) == touches_year(placements, label) }
+
+  var labels = Set<Label>()
+  for at, placement in placements.all {
+    invariant every label in labels { touches_year(placements, label) }
+    invariant every done in placements.all[..at] {
+      if is_of_year(done, placements.year) { labels.has(done.observance.label) }
+    }
+
+    if is_of_year(placement, placements.year) { labels.add(placement.observance.label) }
+  }
+
+  labels
+}
+
+fn is_of_year(placement: Placement, year: Span) -> Bool {
+  year.has(placement.due.date) or (placement.kept_on is some(date) and year.has(date))
+}
+
+// Each observance is an event or is in the note, unless it's unlisted and keeps its day.
+pub proof fn no_observance_is_lost(
+  parish: Parish,
+  placements: Placements,
+  typed: parish.Observance,
+) {
+  require parish.observances.has(typed)
+  claim if agenda.draw_up(parish, placements) returns planned
+      and find(parish, placements, planned) returns clashes
+      and not_due(parish, placements) returns absent {
+    absent.has(typed.label)
+      or (any event in planned.events { event.label == typed.label })
+      or any it in placements.all {
+        it.observance.label == typed.label
+          and if it.kept_on == it.due.date {
+            placements.year.has(it.due.date) and not it.observance.is_listed
+          } else {
+            clashes.has(lost_day(parish, placements, it))
+          }
+      }
+  }
+}
+
+// So is each service that isn't indented.
+pub proof fn no_service_is_lost(
+  parish: Parish,
+  placements: Placements,
+  typed: parish.ScheduledService,
+) {
+  require parish.services.has(typed)
+  claim if agenda.draw_up(parish, placements) returns planned
+      and find(parish, placements, planned) returns clashes
+      and not_due(parish, placements) returns absent {
+    absent.has(typed.service.label)
+      or (any event in planned.events { event.label == typed.service.label })
+      or any it in planned.replaced {
+        it.service == typed.service and clashes.has(replaced_service(parish, placements, it))
+      }
+  }
+}
+
+pub fn render(parish: Parish, year: dates.Year, clashes: [Clash], absent: [Label]) -> Text {
   claim every clash in clashes { result.contains("- {clash.lines.join("\n  ")}\n") }
+  claim every label in absent { result.contains("- {label.name} (line {label.line})\n") }
 
   var note = "{parish.name}: {clashes.size.with_noun("clash", "clashes")} in {year}\n"
   for i, clash in clashes {
@@ -50,6 +136,8 @@ pub fn render(parish: Parish, year: dates.Year, clashes: [Clash]) -> Text {
     note.add("- {clash.lines.join("\n  ")}\n")
   }
 
+  if not absent.is_empty() { note.add("\nNot due in {year}\n") }
+  for label in absent { note.add("- {label.name} (line {label.line})\n") }
   note
 }
 
@@ -186,4 +274,13 @@ spec fn needs_explaining(placement: Placement, year: Span) -> Bool {
   due = placement.due.date
   kept_on = placement.kept_on else return year.first <= due <= year.last
   kept_on != due and (year.first <= due <= year.last or year.first <= kept_on <= year.last)
+}
+
+// The observance is due in the year, or kept in it.
+spec fn touches_year(placements: Placements, label: Label) -> Bool {
+  (first, last) = (placements.year.first, placements.year.last)
+  any it in placements.all {
+    it.observance.label == label
+      and (first <= it.due.date <= last or (it.kept_on is some(date) and first <= date <= last))
+  }
 }

@@ -4,7 +4,8 @@ import ./samples { parish_with }
 fn note_for(year: dates.Year, lines: Str) -> Text {
   parish = parish_with(lines)
   placements = observances.place(parish, year)
-  render(parish, year, find(parish, placements, agenda.draw_up(parish, placements))).trim_end()
+  clashes = find(parish, placements, agenda.draw_up(parish, placements))
+  render(parish, year, clashes, not_due(parish, placements)).trim_end()
 }
 
 test "a transfer is explained, with the days that it passes and all that it displaces" {
@@ -42,15 +43,16 @@ test "a tie is explained, in both years if the transfer crosses the new year" {
     observance B | on 31 Dec 2027 | rank Festival
     """
 
-  year = each(2027, 2028)
+  (year, ending) = each((2027, ""), (2028, "\n\nNot due in 2028\n- A (line 6)"))
   expect note_for(year, lines) == """
     St Anne's: 1 clash in {year}
 
     Friday 31 December 2027
     - B (Festival, line 7) is transferred to Saturday 1 January 2028.
-      The day goes to A (Festival, line 6), because it has the same rank and an earlier line.
+      The day goes to A (Festival, line 6), because it has the same rank and an earlier line.{ending}
     """
-  expect note_for(2026, lines) == "St Anne's: 0 clashes in 2026"
+  expect note_for(2026, lines)
+    == "St Anne's: 0 clashes in 2026\n\nNot due in 2026\n- A (line 6)\n- B (line 7)"
 }
 
 test "a run of taken days that ends in a later year gives both years" {
@@ -120,13 +122,16 @@ test "an overlap across the new year is pointed out in the year that it happens"
     service Mass | on 1 Jan 2028 | 0:00
     """
 
-  expect note_for(2027, lines) == "St Anne's: 0 clashes in 2027"
+  expect note_for(2027, lines) == "St Anne's: 0 clashes in 2027\n\nNot due in 2027\n- Mass (line 7)"
   expect note_for(2028, lines) == """
     St Anne's: 1 clash in 2028
 
     Saturday 1 January 2028
     - Mass at 00:00 (line 7) overlaps Watchnight at 23:00–00:45 (line 6), in the same place.
       Both are listed, so please check.
+
+    Not due in 2028
+    - Watchnight (line 6)
     """
 }
 
@@ -164,7 +169,8 @@ test "each service that starts during another is pointed out once" (drawn: Drawn
     if is_overlapping { expected.push("S{i}") }
   }
 
-  notes = "{note_for(2027, lines)}\n{note_for(2028, lines)}"
+  notes =
+    [2027, 2028].map(year => copy note_for(year, lines).cut_text("\nNot due in ").0).join("\n")
   entries = notes.lines().filter_map(line => line.strip_prefix("- "))
   expect entries.map(entry => entry.cut(' ').0).join(" ") == expected.join(" ")
 }
@@ -201,4 +207,28 @@ test "clashes of every kind are in order of date, and a day's lost services in o
     """)
   entries = note.lines().filter_map(line => line.strip_prefix("- "))
   expect entries.map(entry => entry.cut(' ').0).join(" ") == "Bells Lauds Vespers Saint"
+}
+
+test "lines that aren't due are listed in the file's order, but none that's lost or moved" {
+  note = note_for(2027, """
+    observance Hidden | on 29 Feb | rank Memorial | unlisted
+    service Last Year | on 1 May 2026 | 9:00
+    observance Next Year | on 1 May 2028 | rank Festival
+    observance Great | on 31 Dec | rank Principal | unlisted
+      service High Mass | 11:00
+    observance Dropped | on 31 Dec | rank Memorial
+    observance Moved Out | on 31 Dec 2027 | rank Festival
+    observance Moved In | on 31 Dec 2026 | rank Festival
+    observance Dropped Before | on 31 Dec 2026 | rank Memorial
+    service Replaced | on 31 Dec | 9:00 | rank Memorial
+    service Squeezed Out | every day | in Easter + 1 to 25 Mar | 9:00
+    """)
+  expect note.starts_with("St Anne's: 4 clashes in 2027\n")
+  expect note.cut_text("\n\nNot due in 2027\n").1 == """
+    - Hidden (line 6)
+    - Last Year (line 7)
+    - Next Year (line 8)
+    - Dropped Before (line 14)
+    - Squeezed Out (line 16)
+    """
 }

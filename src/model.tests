@@ -237,7 +237,11 @@ pub data Published { events: List<Listed> = [], explained: List<Text> = [], not_
 
 pub fn Parish.published(self, year: Year) -> Published {
   holders = @walk(year).holders
-  var published = Published { explained: @lost_days(holders, year), not_due: @not_due(holders, year) }
+  var published = Published {
+    explained: @lost_days(holders, year),
+    not_due: @not_due(holders, year),
+  }
+
   for date in date_of(year, 1, 1).through(date_of(year, 12, 31)) {
     holder = holders.get(date)
     var events: List<Listed> = if holder is some(due) { @events_of(due, date) } else { [] }

@@ -21,7 +21,8 @@ pub fn make(typed: [u8], year: dates.Year, now: Moment) -> Outputs {
     source = parish_file.read(typed)
     placed = observances.place(source, year)
     drawn_up = agenda.draw_up(source, placed)
-    note = clash_note.render(source, year, clash_note.find(source, placed, drawn_up))
+    found = clash_note.find(source, placed, drawn_up)
+    note = clash_note.render(source, year, found, clash_note.not_due(source, placed))
     result.files.any(file => file.name == "{year}-clashes.txt" and file.contents == note)
       and any file in result.files {
         file.name == "{year}.ics" and ical.lists(file.contents.bytes, source, year, drawn_up.events)
@@ -46,12 +47,13 @@ pub fn make(typed: [u8], year: dates.Year, now: Moment) -> Outputs {
   planned = agenda.draw_up(parish, placements)
   if planned.events.is_empty() { fail EmptyYear {} }
   clashes = clash_note.find(parish, placements, planned)
+  not_due = clash_note.not_due(parish, placements)
 
   calendar_name = "{year}.ics"
   note_name = "{year}-clashes.txt"
   var files: List<OutputFile> = [
     OutputFile { name: calendar_name, contents: ical.render(parish, year, planned.events, now) },
-    OutputFile { name: note_name, contents: clash_note.render(parish, year, clashes) },
+    OutputFile { name: note_name, contents: clash_note.render(parish, year, clashes, not_due) },
   ]
 
   for number in 1..=12 {
@@ -60,10 +62,15 @@ pub fn make(typed: [u8], year: dates.Year, now: Moment) -> Outputs {
     files.push(OutputFile { name: month_page.file_name(month), contents })
   }
 
-  summary = """
+  var summary = """
     Wrote {calendar_name} with {planned.events.size.with_noun("event", "events")}, and 12 monthly lists.
     {note_name} explains {clashes.size.with_noun("clash", "clashes")}.
     """
+
+  if not not_due.is_empty() {
+    count = not_due.size.with_noun("line that isn't", "lines that aren't")
+    summary.add("\n{note_name} also lists {count} due.")
+  }
 
   Outputs { files, summary }
 }
