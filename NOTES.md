@@ -1,7 +1,10 @@
 # Notes
 
 ## Open questions
-None.
+- **Should the year after a refused one be refused too?** It isn't, since only the year that's asked for is
+  judged. Its run doesn't see what was due two years before, so it may lack a transfer that would have come
+  out of the refused year. With a top-ranked `every day | in 1 Dec 2026 to 30 Dec 2027`, 2027 is refused,
+  but 2028 is written, with nothing of 2027's 26 December feast.
 
 ## Rules that must always hold
 1. A transferred observance never displaces one of equal or higher rank.

@@ -105,7 +105,7 @@ runs that succeed, so they rule out neither a crash nor the refusal of a good fi
 
 **No line is lost:**
 - Each observance and unindented service is in the calendar file or the note, unless it's `unlisted` and
-  keeps its day.
+  keeps its day. That a clash's entry names its line is only tested.
 - The lines that are listed as not due are just those that are neither due in the year nor moved into it,
   in the file's order. How the note lays them out, and the count that's printed, are only tested.
 
