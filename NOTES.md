@@ -1,10 +1,12 @@
 # Notes
 
 ## Open questions
-- **Should the year after a refused one be refused too?** It isn't, since only the year that's asked for is
-  judged. Its run doesn't see what was due two years before, so it may lack a transfer that would have come
-  out of the refused year. With a top-ranked `every day | in 1 Dec 2026 to 30 Dec 2027`, 2027 is refused,
-  but 2028 is written, with nothing of 2027's 26 December feast.
+- **Should a `cancel` or `change` line end an observance's indented services, as other lines do?** It
+  doesn't, since it's allowed anywhere. So a service that's indented under one belongs to the observance
+  above it, even if it was meant as a stand-in for the cancelled service.
+- **How should a line choose between two services with the same name, start and id?** That happens when a
+  feast's own `Mass` is at the time of an unranked weekly one. The line is refused until one of them is given
+  an `id`, which makes that one a new event to subscribers.
 
 ## Rules that must always hold
 1. A transferred observance never displaces one of equal or higher rank.
@@ -17,6 +19,9 @@
 6. If my file has a mistake, I'm told its line, and what I've already published is left alone.
 7. If two years in a row are both written from one file, they agree on every transfer across their new year.
 8. A file that's still accepted gives the same events, with the same identifiers, as in earlier versions.
+9. With or without my `cancel` and `change` lines, a year's calendar has exactly the same identifiers.
+10. Those lines alter no event that they don't touch, no transfer and no replacement.
+11. Each of those lines shows in the note, or the file is refused.
 
 ## Other rules
 - A free day is one with no observance of equal or higher rank. So a transfer can take the day of a lower
@@ -47,6 +52,16 @@
   skip is put forward with them, one that comes twice is the first, and the note mentions both.
 - An end that's before the start is on the next day, even `0:00`, so `11:00-0:00` is refused as too long.
 - A service with no typed end overlaps another only if it starts with it or during it.
+- In a `cancel` or `change` line, a date can be counted from one that has its year, as in
+  `Sunday after 1 Mar 2027`. Its `in` can be a single day, but not a season's name or a list.
+- Such a line is malformed, whichever year is asked for, if its `to` is in another year than its `on`, or
+  its `usually` has an end.
+- A service that a `change` leaves as it was is still counted and listed as changed, but readers get no
+  `Changed from`. For that, `16:00` is the same as `16:00-17:00`, and a place's capitals don't count.
+- `Changed from` comes after the observance's name and any transfer, and before the notes.
+- On its old day, a moved service shows only its old times, its name and where it went.
+- An overlap with the last night of the year before goes by that night's services as changed. A line isn't
+  due for that alone, and isn't refused for that night. If two lines touch a service then, the earlier counts.
 - The calendar file is for subscribing to, and has no SEQUENCE. Each run stamps every event with the time,
   which marks it as the newer version.
 - A year with no events is refused, with exit code 1, and gets no note of its lines that aren't due.
