@@ -1,6 +1,7 @@
 // What a parish's file says, for every year.
+import time { Date }
 import zone
-import ./schedule { Schedule }
+import ./schedule { Schedule, Span }
 
 pub data Parish {
   name: Text,
@@ -10,6 +11,7 @@ pub data Parish {
   ranks: List<Rank> = [],  // The highest is first, and a rank is known by its position here.
   observances: List<Observance> = [],
   services: List<ScheduledService> = [],
+  amendments: List<Amendment> = [],
 }
 
 pub data Rank { name: Text, moves: Bool }
@@ -30,6 +32,23 @@ pub data Service { label: Label, times: Times, place: Text? = none }
 
 // A service that belongs to no observance. Without a rank, it's never replaced.
 pub data ScheduledService { service: Service, schedule: Schedule, rank: Size? = none }
+
+// A `cancel` or `change` line. It's for the services of its name that are held on its days, and
+// `usual_start` and `service_id` each narrow that choice.
+pub data Amendment {
+  line: Int,
+  name: Text,
+  days: Span,
+  usual_start: ClockTime? = none,
+  service_id: Text? = none,
+  change: Change? = none,  // A `cancel` line has none.
+  note: Text? = none,
+}
+
+// What it doesn't give stays as it was.
+pub data Change { date: Date? = none, times: Times? = none, place: Text? = none }
+
+pub fn Amendment.cancels(self) -> Bool { @change is none }
 
 pub const minutes_per_day = 24 * 60
 

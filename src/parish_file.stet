@@ -3,9 +3,9 @@ import tzdata
 import unicode
 import zone { Zone }
 import ./fields { Fields }
-import ./parish { Label, Observance, Parish, Rank, ScheduledService, Service }
+import ./parish { Amendment, Change, Label, Observance, Parish, Rank, ScheduledService, Service }
 import ./phrases { mistake }
-import ./schedule { Days, Schedule, Season }
+import ./schedule { Days, Schedule, Season, Span }
 
 pub data LineMistake { line: Int, message: Text }
 
@@ -101,21 +101,23 @@ fn Reader.add(edit self, line: Line) {
   if line.is_indented() { return @add_own_service(line) }
 
   // If this line has a mistake, the ones under it aren't blamed for having no observance.
-  @parent = :unreadable
+  parent_above = replace(edit @parent, :unreadable)
   fields = line.fields()
   match fields.kind {
     "rank" => @add_rank(fields)
     "season" => @add_season(fields)
     "observance" => @add_observance(line.number, fields)
     "service" => @add_service(line.number, fields)
+    "cancel" | "change" => @parish.amendments.push(read_amendment(line.number, fields))
     "parish" => fail mistake("a file has only one parish line")
-    else => fail mistake("a line has to begin with rank, season, observance or service")
+    else =>
+      fail mistake("a line has to begin with rank, season, observance, service, cancel or change")
   }
 
-  @parent = if fields.kind == "observance" {
-    :observance(@parish.observances.size - 1)
-  } else {
-    :nothing
+  @parent = match fields.kind {
+    "observance" => :observance(@parish.observances.size - 1)
+    "cancel" | "change" => parent_above  // These may even be among an observance's services.
+    else => :nothing
   }
 }
 
@@ -199,6 +201,57 @@ fn read_service(line: Int, fields: Fields) -> Service {
     times: phrases.read_times(fields.required("time", "10:30")),
     place: fields.value("at"),
   }
+}
+
+fn read_amendment(line: Int, fields: Fields) -> Amendment {
+  is_change = fields.kind == "change"
+  if is_change {
+    fields.allow_only(["on", "in", "usually", "id", "time", "at", "to", "note"])
+  } else {
+    fields.allow_only(["on", "in", "usually", "id", "note"])
+  }
+
+  days = match (fields.value("on"), fields.value("in")) {
+    (some(phrase), none) => {
+      day = phrases.read_day(phrase)
+      Span { first: day, last: day }
+    }
+    (none, some(phrase)) => phrases.read_run(phrase)
+    else => fail mistake(
+      "it needs either a day, as in | on 7 Mar 2027, or a run of days, as in | in 1 Aug 2027 to 29 Aug 2027"
+    )
+  }
+
+  Amendment {
+    line,
+    name: fields.name,
+    days,
+    usual_start: fields.value("usually").map(phrase => phrases.read_start(phrase)),
+    service_id: fields.value("id").map(id => unicode.name_key(id)),
+    change: if is_change { read_change(fields, days) } else { none },
+    note: fields.value("note"),
+  }
+}
+
+fn read_change(fields: Fields, days: Span) -> Change {
+  change = Change {
+    date: fields.value("to").map(phrase => phrases.read_day(phrase)),
+    times: fields.value("time").map(phrase => phrases.read_times(phrase)),
+    place: fields.value("at"),
+  }
+
+  if change == Change {} and fields.value("note") is none {
+    fail mistake("it needs something to change: a time, \"at\", \"to\" or \"note\"")
+  }
+
+  if change.date is some(date) {
+    if fields.value("on") is none { fail mistake("\"to\" needs \"on\", and not \"in\"") }
+    if date.year != days.first.year {
+      fail mistake("a service can only move to a day in the same year, {days.first.year}")
+    }
+  }
+
+  change
 }
 
 fn Reader.read_schedule(self, fields: Fields) -> Schedule {

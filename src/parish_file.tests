@@ -128,7 +128,7 @@ test "each mistake is reported with its line" {
     10: it needs either a date, as in | on 25 Dec, or days, as in | every Sunday
     11: "time" is missing, as in | 10:30
     12: no season above is called "Lnet", and "Lnet" isn't a date like 25 Dec, Easter + 49, Sunday after 6 Jan or last Sunday of Oct
-    13: a line has to begin with rank, season, observance or service
+    13: a line has to begin with rank, season, observance, service, cancel or change
     14: a file has only one parish line
     """
 }
@@ -193,6 +193,8 @@ test "a part that would go unread is refused on every kind of line" {
     "season Lent | from Easter - 46 to Easter - 1",
     "observance B | on 1 May | rank A",
     "service B | on 1 May | 9:00",
+    "cancel B | on 1 May 2027",
+    "change B | on 1 May 2027 | 9:00",
   )
 
   expect mistakes_in("{heading}rank A\n{line}") == ""
@@ -229,4 +231,88 @@ test "a control character is refused in every part that's published" {
   line = each("B\u{7}", "B | note a\u{0}", "B | at a\u{7f}")
   expect mistakes_in("{heading}service {line} | on 1 May | 9:00")
     == "2: it holds a control character"
+}
+
+fn march(day: time.Day) -> time.Date { time.Date { year: 2027, month: 3, day } }
+
+test "cancel and change lines are read" {
+  parish = read(
+    heading + """
+      Cancel Evensong | in 7 Mar 2027 TO 21 Mar 2027 | id Late  One | note The choir is away
+      change Mass | on Sunday after 7 Mar 2027 | usually 10:30 | 11:00 | at the Hall | to 13 Mar 2027
+      change Mass | in 21 Mar 2027 | note Bring a palm
+      """
+  )
+
+  expect parish.amendments == [
+    Amendment {
+      line: 2,
+      name: "Evensong",
+      days: Span { first: march(7), last: march(21) },
+      service_id: "late one",
+      note: "The choir is away",
+    },
+    Amendment {
+      line: 3,
+      name: "Mass",
+      days: Span { first: march(14), last: march(14) },
+      usual_start: 630,
+      change: Change { date: march(13), times: phrases.read_times("11:00"), place: "the Hall" },
+    },
+    Amendment {
+      line: 4,
+      name: "Mass",
+      days: Span { first: march(21), last: march(21) },
+      change: Change {},
+      note: "Bring a palm",
+    },
+  ]
+}
+
+test "a malformed cancel or change line is refused" {
+  (line, opening) = each(
+    ("cancel | on 7 Mar 2027", `"cancel" needs a name`),
+    ("cancel Mass", "it needs either a day"),
+    ("cancel Mass | on 7 Mar 2027 | in 7 Mar 2027", "it needs either a day"),
+    ("cancel Mass | every Sunday", `"every" doesn't belong`),
+    ("cancel Mass | on 7 Mar", `"7 Mar" isn't one day with its year`),
+    ("cancel Mass | on Easter", `"Easter" isn't one day with its year`),
+    ("cancel Mass | on 29 Feb 2027", `"29 Feb 2027" isn't one day`),
+    ("cancel Mass | on 7 Mar 2027 to 8 Mar 2027", `"7 Mar 2027 to 8 Mar 2027" isn't one day`),
+    ("cancel Mass | in 1 Aug to 29 Aug 2027", `"1 Aug" isn't one day`),
+    ("cancel Mass | in 1 Aug 2027 to 29 Aug", `"29 Aug" isn't one day`),
+    ("cancel Mass | in 1 Aug 2027, 8 Aug 2027", `"1 Aug 2027, 8 Aug 2027" isn't one day`),
+    ("cancel Mass | in Summer", `"Summer" isn't one day`),
+    ("cancel Mass | in 2 Aug 2027 to 1 Aug 2027", `"2 Aug 2027 to 1 Aug 2027" ends before`),
+    ("cancel Mass | on 7 Mar 2027 | usually 9:00-9:30", `"9:00-9:30" isn't a start time`),
+    ("cancel Mass | on 7 Mar 2027 | 9:00", `"time" doesn't belong`),
+    ("cancel Mass | on 7 Mar 2027 | at the Hall", `"at" doesn't belong`),
+    ("cancel Mass | on 7 Mar 2027 | to 8 Mar 2027", `"to" doesn't belong`),
+    ("change Mass | on 7 Mar 2027 | usually 9:00 | id early", "it needs something to change"),
+    ("change Mass | on 7 Mar 2027 | 11:00-1:00", `"11:00-1:00" would end the next day`),
+    ("change Mass | on 7 Mar 2027 | to 8 Mar", `"8 Mar" isn't one day`),
+    ("change Mass | in 7 Mar 2027 | to 8 Mar 2027", `"to" needs "on"`),
+    ("change Mass | on 26 Dec 2027 | to 1 Jan 2028", "a service can only move"),
+    ("change Mass | on 1 Jan 2028 - 1 | to 1 Jan 2028", "a service can only move"),
+    ("  cancel Mass | on 7 Mar 2027", "only a service can be indented"),
+  )
+
+  expect mistakes_in(heading + line).starts_with("2: {opening}")
+}
+
+test "a cancel line can go anywhere, and leaves each indented service where it was" {
+  cancel = "cancel D | on 1 May 2027"
+  var lines = [
+    "rank A",
+    "observance B | on 1 May | rank A",
+    "  service C | 9:00",
+    "  service D | 10:00",
+  ].map(it => copy it)
+  lines.insert(each(0..=4), cancel)
+  expect read(heading + lines.join("\n")).observances[0].services.map(it => it.label.name)
+    == ["C", "D"]
+
+  expect mistakes_in("{heading}{cancel}\n  service C | 9:00").starts_with("3: only a service")
+  expect mistakes_in("{heading}# observance B | on 1 May\n{cancel}\n  service C | 9:00")
+    .starts_with("4: the observance on line 2 is commented out")
 }

@@ -3,7 +3,7 @@ import time { Date }
 import unicode
 import ./dates { Anchor, DateRule, Weekday }
 import ./parish { ClockTime, Times }
-import ./schedule { Days, Ordinal, Season }
+import ./schedule { Days, Ordinal, Season, Span }
 
 // What's wrong with a line, in words for the person who typed it.
 pub data Mistake { message: Text }
@@ -173,6 +173,26 @@ pub fn read_season(phrase: Str) -> Season {
   season
 }
 
+// Reads a date that comes only once, such as "7 Mar 2027".
+pub fn read_day(phrase: Str) -> Date {
+  rule: DateRule? = read_date(phrase) catch _ { none }
+  if rule is some(it) and it.anchor is :once(anchor) and it.for_year(anchor.year) is some(day) {
+    return day
+  }
+
+  fail mistake("\"{phrase}\" isn't one day with its year, like 7 Mar 2027")
+}
+
+// Reads "1 Aug 2027 to 29 Aug 2027", or a single day as a run of one.
+pub fn read_run(phrase: Str) -> Span {
+  text = phrase.lower_ascii()
+  (first_text, last_text) = text.cut_text(" to ")
+  first = read_day(phrase[..first_text.size])
+  last = if last_text is some(it) { read_day(phrase[phrase.size - it.size..]) } else { first }
+  if first > last { fail mistake("\"{phrase}\" ends before it begins") }
+  Span { first, last }
+}
+
 // Reads what follows "every": "day", "Sunday", "Mon to Wed, Sat" or "first Friday of the month".
 pub fn read_repeat(phrase: Str) -> Days {
   text = normalize(phrase.replace(",", " , ")).replace(" and ", " , ")
@@ -230,6 +250,11 @@ pub fn read_times(phrase: Str) -> Times {
   }
 
   times
+}
+
+pub fn read_start(phrase: Str) -> ClockTime {
+  clock_time(phrase)
+    else fail mistake("\"{phrase}\" isn't a start time on the 24-hour clock, like 18:30")
 }
 
 fn times_named(words: [Str]) -> Times? {
