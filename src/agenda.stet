@@ -4,7 +4,7 @@ import time { Date }
 import uuid { Uuid }
 import ./dates
 import ./observances { Placement, Placements }
-import ./parish { Label, Parish, ScheduledService, Service, Times }
+import ./parish { Amendment, Label, Parish, ScheduledService, Service, Times }
 import ./parish_file { LineMistake, Mistakes }
 import ./schedule { Occurrence, Span }
 
@@ -16,7 +16,13 @@ pub data Event {
   place: Text? = none,
   part_of: Text? = none,  // The name of the observance, for one of its own services.
   transferred_from: Date? = none,
+  amended: Amended? = none,
 }
+
+// The line that touched a service, and how the service was before.
+pub data Amended { by: Amendment, old_date: Date, old_times: Times, old_place: Text? }
+
+pub fn Event.order(self) -> (Date, Int, Int) { (@date, @times?.start else -1, @label.line) }
 
 // A service that gave way to the services of the observance that has its day.
 pub data Replaced { date: Date, service: Service, rank: Size }
@@ -69,7 +75,7 @@ pub fn draw_up(parish: Parish, placements: Placements) -> Agenda {
     replaced.append(not_held)
   }
 
-  events.sort_by(event => (event.date, event.times?.start else -1, event.label.line))
+  events.sort_by(event => event.order())
   replaced.sort_by(it => (it.date, it.service.times.start))
   check_ids(events)
   Agenda { events, replaced }

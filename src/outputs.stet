@@ -1,6 +1,7 @@
 // Turns the text of a parish's file into all that's published for a year. It uses no ports.
 import time
 import ./agenda
+import ./amendments
 import ./clash_note
 import ./dates
 import ./ical
@@ -20,7 +21,7 @@ pub fn make(typed: [u8], year: dates.Year, now: Moment) -> Outputs {
   claim if succeeds {
     source = parish_file.read(typed)
     placed = observances.place(source, year)
-    drawn_up = agenda.draw_up(source, placed)
+    drawn_up = amendments.apply(source, placed.year, agenda.draw_up(source, placed))
     found = clash_note.find(source, placed, drawn_up)
     note = clash_note.render(source, year, found, clash_note.not_due(source, placed))
     result.files.any(file => file.name == "{year}-clashes.txt" and file.contents == note)
@@ -44,7 +45,7 @@ pub fn make(typed: [u8], year: dates.Year, now: Moment) -> Outputs {
     )
   }
 
-  planned = agenda.draw_up(parish, placements)
+  planned = amendments.apply(parish, placements.year, agenda.draw_up(parish, placements))
   if planned.events.is_empty() { fail EmptyYear {} }
   clashes = clash_note.find(parish, placements, planned)
   not_due = clash_note.not_due(parish, placements)

@@ -71,6 +71,6 @@ pub Times is Shown {
   }
 }
 
-fn clock_text(minutes: ClockTime) -> Text {
+pub fn clock_text(minutes: ClockTime) -> Text {
   "{(minutes / 60).zero_pad(2)}:{(minutes % 60).zero_pad(2)}"
 }

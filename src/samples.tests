@@ -12,3 +12,19 @@ pub const heading = """
   """
 
 pub fn parish_with(lines: Str) -> Parish { parish_file.read("{heading}\n{lines}") }
+
+// Twelve lines. In 2027 Easter is 28 March, and the Annunciation is transferred to the 29th.
+pub const st_annes = """
+  parish St Anne's | id stannes.example | zone Europe/London | at Church
+  rank Great Day
+  rank Feast | moves
+  rank Sunday
+  service Mass | every Sunday | 8:00-8:40 | id early
+  service Mass | every Sunday | 10:30-11:45 | rank Sunday
+  service Evensong | every Sunday | 16:00-16:50
+  observance Holy Week | every day | in Easter - 6 to Easter - 1 | rank Great Day
+  observance Easter Day | on Easter | rank Great Day
+    service Festal Eucharist | 10:30-12:00
+  observance The Annunciation | on 25 Mar | rank Feast
+    service Sung Eucharist | 19:30
+  """
