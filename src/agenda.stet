@@ -1,6 +1,7 @@
 // Lists what happens in a year, once its observances have their days.
 import sha256
 import time { Date }
+import unicode
 import uuid { Uuid }
 import ./dates
 import ./observances { Placement, Placements }
@@ -23,6 +24,27 @@ pub data Event {
 pub data Amended { by: Amendment, old_date: Date, old_times: Times, old_place: Text? }
 
 pub fn Event.order(self) -> (Date, Int, Int) { (@date, @times?.start else -1, @label.line) }
+
+pub fn Event.is_cancelled(self) -> Bool { @amended is some(it) and it.by.cancels() }
+
+pub fn Event.title(self) -> Text {
+  if @is_cancelled() { "Cancelled: {@label.name}" } else { @label.name }
+}
+
+// The words for readers, if its day, times or place aren't what they were.
+pub fn Event.changed_from(self) -> Text? {
+  was = try @amended
+  times = try @times
+  if @date == was.old_date
+      and times.start == was.old_times.start
+      and times.minutes() == was.old_times.minutes()
+      and unicode.name_key(@place else "") == unicode.name_key(was.old_place else "") {
+    return none
+  }
+
+  place = if was.old_place is some(it) { ", {it}" } else { "" }
+  "Changed from {dates.in_words(was.old_date)}, {parish.clock_text(was.old_times.start)}{place}"
+}
 
 // A service that gave way to the services of the observance that has its day.
 pub data Replaced { date: Date, service: Service, rank: Size }

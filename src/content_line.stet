@@ -15,6 +15,7 @@ pub table Name | text: Str {
   start_date   | "DTSTART;VALUE=DATE"
   end_date     | "DTEND;VALUE=DATE"
   transparency | "TRANSP"
+  status       | "STATUS"
   summary      | "SUMMARY"
   location     | "LOCATION"
   description  | "DESCRIPTION"

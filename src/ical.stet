@@ -55,7 +55,8 @@ fn event_section(parish: Parish, event: Event, now: Moment) -> List<Property> {
     lines.push(property(:transparency, "TRANSPARENT"))
   }
 
-  lines.push(property(:summary, event.label.name))
+  if event.is_cancelled() { lines.push(property(:status, "CANCELLED")) }
+  lines.push(property(:summary, event.title()))
   if event.place is some(place) { lines.push(property(:location, place)) }
   details = description(event)
   if not details.is_empty() { lines.push(property(:description, details)) }
@@ -64,12 +65,14 @@ fn event_section(parish: Parish, event: Event, now: Moment) -> List<Property> {
 }
 
 fn description(event: Event) -> Text {
-  claim if event.label.note is some(note) { result.bytes.ends_with(note.bytes) }
+  claim result.bytes.ends_with(notes_of(event))
 
   var lines = List<Text>()
   if event.part_of is some(observance) { lines.push(observance) }
   if event.transferred_from is some(due) { lines.push("Transferred from {dates.in_words(due)}") }
+  if event.changed_from() is some(words) { lines.push(words) }
   if event.label.note is some(note) { lines.push(note) }
+  if event.amended?.by.note is some(note) { lines.push(note) }
   lines.join("\n")
 }
 
@@ -105,7 +108,12 @@ spec fn describes(section: [Property], event: Event) -> Bool {
     and says(section, :begin, "VEVENT")
     and says(section, :end, "VEVENT")
     and says(section, :uid, "{event.id}")
-    and says(section, :summary, event.label.name)
+    and (if event.amended is some(it) and it.by.change is none {
+      says(section, :status, "CANCELLED")
+        and says(section, :summary, "Cancelled: {event.label.name}")
+    } else {
+      lacks(section, :status) and says(section, :summary, event.label.name)
+    })
     and (if event.place is some(place) {
       says(section, :location, place)
     } else {
@@ -116,13 +124,18 @@ spec fn describes(section: [Property], event: Event) -> Bool {
     } else {
       lacks(section, :start_date)
     })
-    and if event.label.note is some(note) and note.size > 0 {
-      any it in section {
-        it.name is :description and it.value.bytes.ends_with(note.bytes)
-      }
-    } else {
-      true
-    }
+    and (notes_of(event).size == 0 or any it in section {
+      it.name is :description and it.value.bytes.ends_with(notes_of(event))
+    })
+}
+
+// The event's own note, and then that of the line that touched it.
+spec fn notes_of(event: Event) -> [u8] {
+  match (event.label.note, event.amended?.by.note) {
+    (some(own), some(added)) => own.bytes + ['\n'] + added.bytes
+    (some(only), none) | (none, some(only)) => only.bytes
+    (none, none) => []
+  }
 }
 
 // The section has this property, and no other value for it.

@@ -69,6 +69,60 @@ test "an observance on an every line keeps its identifiers when it's transferred
   expect after.map(it => it.id) == before.map(it => it.id)
 }
 
+const choral = "service Evensong | on 7 May | 16:00 | at Church | note Choral"
+
+test "a cancelled event stays in the calendar, and says that it's off" {
+  expect entries_for("{choral}\ncancel evensong | on 7 May 2028 | note The choir is away") == [
+    readers.Entry {
+      ..entries_for(choral)[0],
+      name: "Cancelled: Evensong",
+      description: "Choral\nThe choir is away",
+      status: "CANCELLED",
+    },
+  ]
+}
+
+test "a changed event says what it was, just when its day, times or place differ" {
+  changed = "Changed from Sunday 7 May 2028, 16:00, Church\nChoral"
+  (change, description) = each(
+    ("to 6 May 2028", changed),
+    ("17:00", changed),
+    ("16:00-16:50", changed),
+    ("at the Hall", changed),
+    ("note Tea follows", "Choral\nTea follows"),
+    ("to 7 May 2028 | 16:00-17:00 | at CHURCH", "Choral"),
+  )
+
+  expect entries_for("{choral}\nchange Evensong | on 7 May 2028 | {change}") is [entry]
+    and entry.description == description
+}
+
+test "a transferred feast's own service is changed on its new day, and keeps its identifier" {
+  lines = """
+    observance Great | on 6 May | rank Principal | unlisted
+    observance Saint | on 6 May | rank Festival | unlisted
+      service Mass | 9:00-9:30 | note Said
+    """
+
+  change = "change Mass | on 7 May 2028 | to 8 May 2028 | 11:00 | at the Hall | note Tea"
+  expect entries_for("{change}\n{lines}") == [
+    readers.Entry {
+      id: entries_for(lines)[0].id,
+      start: "20280508T100000Z",
+      end: "20280508T110000Z",
+      name: "Mass",
+      place: "the Hall",
+      description: """
+        Saint
+        Transferred from Saturday 6 May 2028
+        Changed from Sunday 7 May 2028, 09:00
+        Said
+        Tea
+        """,
+    },
+  ]
+}
+
 // Lines are drawn for the first days of May only, so that they clash often.
 type DayOfMay = Int where 1 <= it <= 4
 

@@ -9,7 +9,15 @@ pub fn contents_of(made: Outputs, name: Str) -> Text {
 
 pub data Calendar { title: Text, entries: List<Entry> }
 
-pub data Entry { id: Text, start: Text, end: Text, name: Text, place: Text?, description: Text? }
+pub data Entry {
+  id: Text,
+  start: Text,
+  end: Text,
+  name: Text,
+  place: Text?,
+  description: Text?,
+  status: Text? = none,
+}
 
 pub fn read_calendar(file: Str) -> Calendar {
   var title = "", entries = List<Entry>(), values = Map<Text, Text>()
@@ -71,6 +79,7 @@ fn entry_of(values: Map<Text, Text>) -> Entry {
     name: values.get("SUMMARY") else panic("an event has no name"),
     place: values.get("LOCATION"),
     description: values.get("DESCRIPTION"),
+    status: values.get("STATUS"),
   }
 }
 
