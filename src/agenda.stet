@@ -25,6 +25,12 @@ pub data Amended { by: Amendment, old_date: Date, old_times: Times, old_place: T
 
 pub fn Event.order(self) -> (Date, Int, Int) { (@date, @times?.start else -1, @label.line) }
 
+// Where it came before any line touched it.
+pub fn Event.old_order(self) -> (Date, Int, Int) {
+  was = @amended else return @order()
+  (was.old_date, was.old_times.start, @label.line)
+}
+
 pub fn Event.is_cancelled(self) -> Bool { @amended is some(it) and it.by.cancels() }
 
 pub fn Event.title(self) -> Text {

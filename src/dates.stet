@@ -85,6 +85,9 @@ pub fn plus_days(date: Date, days: Int) -> Date {
 pub fn month_name(month: time.Month) -> Str { time.month_names[month - 1] }
 
 // As in "Sunday 16 April 2028".
-pub fn in_words(date: Date) -> Text {
-  "{weekday_of(date).title} {date.day} {month_name(date.month)} {date.year}"
+pub fn in_words(date: Date) -> Text { "{without_year(date)} {date.year}" }
+
+// As in "Sunday 16 April".
+pub fn without_year(date: Date) -> Text {
+  "{weekday_of(date).title} {date.day} {month_name(date.month)}"
 }

@@ -1,9 +1,9 @@
 // A month's list of observances and services, as a page for the website.
 import markup
-import time { YearMonth }
-import ./agenda { Event }
+import time { Date, YearMonth }
+import ./agenda { Amended, Event }
 import ./dates
-import ./parish { Parish }
+import ./parish { Parish, Times }
 
 const style: Html = embed "month_style.html"
 
@@ -11,8 +11,8 @@ pub fn file_name(month: YearMonth) -> Text { "{month}.html" }
 
 // `events` are the whole year's, in order.
 pub fn render(parish: Parish, month: YearMonth, events: [Event], calendar_name: Str) -> Text {
-  in_month = events.filter(event => event.date.year_month() == month)
-  var days = in_month.chunks_by(event => event.date).map(day => day_section(parish, day))
+  rows = rows_of(parish, month, events)
+  var days = rows.chunks_by(row => row.date).map(day => day_section(day))
   if days.is_empty() { days.push("<p>Nothing is listed for this month.</p>\n") }
 
   title = "{dates.month_name(month.month)} {month.year}"
@@ -34,6 +34,27 @@ pub fn render(parish: Parish, month: YearMonth, events: [Event], calendar_name: 
   page.text()
 }
 
+data Row { date: Date, order: (Date, Int, Int), item: Html }
+
+// A service that's moved has a row on its old day too.
+fn rows_of(parish: Parish, month: YearMonth, events: [Event]) -> List<Row> {
+  var rows = List<Row>()
+  for event in events {
+    if event.date.year_month() == month {
+      rows.push(Row { date: event.date, order: event.order(), item: item(parish, event) })
+    }
+
+    if event.amended is some(was)
+        and was.old_date != event.date
+        and was.old_date.year_month() == month {
+      rows.push(Row { date: was.old_date, order: event.old_order(), item: moved_item(event, was) })
+    }
+  }
+
+  rows.sort_by(row => row.order)
+  rows
+}
+
 // There's no link to another year's pages, since they may not have been written.
 fn neighbor_links(month: YearMonth) -> List<Html> {
   var links = List<Html>()
@@ -48,15 +69,15 @@ fn neighbor_links(month: YearMonth) -> List<Html> {
   links
 }
 
-fn day_section(parish: Parish, events: [Event]) -> Html {
-  date = events[0].date
+fn day_section(rows: [Row]) -> Html {
+  date = rows[0].date
   weekday = dates.weekday_of(date)
   classes = if weekday is :sunday { "day sunday" } else { "day" }
   """
     <section class="{classes}">
     <h2><time datetime="{date}">{weekday.title} {date.day}</time></h2>
     <ul>
-    {events.map(event => item(parish, event))}</ul>
+    {rows.map(row => row.item)}</ul>
     </section>
 
     """
@@ -73,10 +94,26 @@ fn item(parish: Parish, event: Event) -> Html {
     details.push(" <small>At {place}</small>")
   }
 
+  if event.changed_from() is some(words) { details.push(" <small>{words}</small>") }
   if event.label.note is some(note) { details.push(" <small>{note}</small>") }
+  if event.amended?.by.note is some(note) { details.push(" <small>{note}</small>") }
   if event.times is some(times) {
-    "<li class='service'><span class='times'>{times}</span> {event.label.name}{details}</li>\n"
+    service_item(times, event.title(), details, is_struck: event.is_cancelled())
   } else {
     "<li class='observance'><strong>{event.label.name}</strong>{details}</li>\n"
+  }
+}
+
+fn moved_item(event: Event, was: Amended) -> Html {
+  moved: Html = " <small>Moved to {dates.without_year(event.date)}</small>"
+  service_item(was.old_times, event.label.name, [moved], is_struck: true)
+}
+
+fn service_item(times: Times, title: Str, details: [Html], is_struck: Bool) -> Html {
+  if is_struck {
+    // The times float, so a line through the whole item would miss them.
+    "<li class='service'><span class='times'><s>{times}</s></span> <s>{title}</s>{details}</li>\n"
+  } else {
+    "<li class='service'><span class='times'>{times}</span> {title}{details}</li>\n"
   }
 }

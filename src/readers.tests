@@ -83,12 +83,15 @@ fn entry_of(values: Map<Text, Text>) -> Entry {
   }
 }
 
-// Each item of a monthly list, as its date and the words that a browser shows.
+// Each item of a monthly list, as its date and the words that a browser shows. Any that are struck
+// through are between tildes.
 pub fn read_page(page: Str) -> List<Text> {
   var items = List<Text>(), date = ""
   for line in page.lines() {
     if line.strip_prefix("<h2><time datetime=\"") is some(rest) { date = rest.cut('"').0 }
-    if line.starts_with("<li ") { items.push("{date} {shown_text(line)}") }
+    if line.starts_with("<li ") {
+      items.push("{date} {shown_text(line.replace("<s>", "~").replace("</s>", "~"))}")
+    }
   }
 
   items
