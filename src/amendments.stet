@@ -109,8 +109,7 @@ fn matches_two(one: Event, other: Event) -> Text {
 }
 
 fn is_taken(event: Event, earlier: Amendment) -> Text {
-  verb = if earlier.cancels() { "cancelled" } else { "changed" }
-  "\"{event.label.name}\" on {in_words(event.date)} is already {verb} by line {earlier.line}"
+  "\"{event.label.name}\" on {in_words(event.date)} is already {earlier.outcome()} by line {earlier.line}"
 }
 
 fn amend_all(amendments: [Amendment], events: [Event], earliest: [Size?]) -> List<Event> {

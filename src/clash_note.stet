@@ -1,12 +1,14 @@
-// Tells the person who keeps the file of every clash of the year, and each line that isn't due.
+// Tells the person who keeps the file of the year's clashes and changes, and each line that isn't
+// due.
 import time { Date }
 import unicode
 import ./agenda { Agenda, Event, Replaced, eve_of_year }
+import ./amendments
 import ./clock
 import ./dates { in_words }
 import ./observances { Placement, Placements }
 import ./schedule { Span }
-import ./parish { Label, Parish, Times }
+import ./parish { Amendment, Label, Parish, Times }
 
 pub data Clash { date: Date, lines: List<Text> }
 
@@ -39,15 +41,22 @@ pub fn find(parish: Parish, placements: Placements, agenda: Agenda) -> List<Clas
   clashes
 }
 
+// A line for each service that's cancelled or changed, in the order that they had before.
+pub fn changes(events: [Event]) -> List<Text> {
+  touched = events.filter(event => event.amended is not none)
+  touched.sorted_by(event => event.old_order()).map(event => describe_change(event))
+}
+
 // The observances and unindented services that are due on no day of the year, and aren't moved into
-// it.
-pub fn not_due(parish: Parish, placements: Placements) -> List<Label> {
+// it, and the `cancel` and `change` lines that touch none of its events.
+pub fn not_due(parish: Parish, placements: Placements, events: [Event]) -> List<Label> {
   claim result.map(label => label.line).is_sorted()
   claim every label in result {
     (any it in parish.observances { it.label == label and not touches_year(placements, label) })
-      or any it in parish.services {
+      or (any it in parish.services {
         it.service.label == label and it.schedule.occurrences(placements.year).is_empty()
-      }
+      })
+      or any it in parish.amendments { label_of(it) == label and not is_used(it, events) }
   }
 
   claim every it in parish.observances {
@@ -58,11 +67,22 @@ pub fn not_due(parish: Parish, placements: Placements) -> List<Label> {
     result.has(it.service.label) or not it.schedule.occurrences(placements.year).is_empty()
   }
 
+  claim every it in parish.amendments { result.has(label_of(it)) or is_used(it, events) }
+
   present = observances_of_year(placements)
   feasts = parish.observances.filter(it => not present.has(it.label))
   services = parish.services.filter(it => it.schedule.occurrences(placements.year).is_empty())
-  labels = feasts.map(it => it.label) + services.map(it => it.service.label)
+  used = Set.of(events.filter_map(event => event.amended?.by))
+  unused = parish.amendments.filter(it => not used.has(it))
+  labels = feasts.map(it => it.label)
+    + services.map(it => it.service.label)
+    + unused.map(it => label_of(it))
   labels.sorted_by(label => label.line)
+}
+
+fn label_of(amendment: Amendment) -> Label {
+  kind = if amendment.cancels() { "cancel" } else { "change" }
+  Label { line: amendment.line, name: "{kind} {amendment.name}", id: "" }
 }
 
 fn observances_of_year(placements: Placements) -> Set<Label> {
@@ -92,9 +112,10 @@ pub proof fn no_observance_is_lost(
   typed: parish.Observance,
 ) {
   require parish.observances.has(typed)
-  claim if agenda.draw_up(parish, placements) returns planned
+  claim if agenda.draw_up(parish, placements) returns settled
+      and amendments.apply(parish, placements.year, settled) returns planned
       and find(parish, placements, planned) returns clashes
-      and not_due(parish, placements) returns absent {
+      and not_due(parish, placements, planned.events) returns absent {
     absent.has(typed.label)
       or (any event in planned.events { event.label == typed.label })
       or any it in placements.all {
@@ -115,9 +136,10 @@ pub proof fn no_service_is_lost(
   typed: parish.ScheduledService,
 ) {
   require parish.services.has(typed)
-  claim if agenda.draw_up(parish, placements) returns planned
+  claim if agenda.draw_up(parish, placements) returns settled
+      and amendments.apply(parish, placements.year, settled) returns planned
       and find(parish, placements, planned) returns clashes
-      and not_due(parish, placements) returns absent {
+      and not_due(parish, placements, planned.events) returns absent {
     absent.has(typed.service.label)
       or (any event in planned.events { event.label == typed.service.label })
       or any it in planned.replaced {
@@ -126,8 +148,15 @@ pub proof fn no_service_is_lost(
   }
 }
 
-pub fn render(parish: Parish, year: dates.Year, clashes: [Clash], absent: [Label]) -> Text {
+pub fn render(
+  parish: Parish,
+  year: dates.Year,
+  clashes: [Clash],
+  changed: [Text],
+  absent: [Label],
+) -> Text {
   claim every clash in clashes { result.contains("- {clash.lines.join("\n  ")}\n") }
+  claim every change in changed { result.contains("- {change}\n") }
   claim every label in absent { result.contains("- {label.name} (line {label.line})\n") }
 
   var note = "{parish.name}: {clashes.size.with_noun("clash", "clashes")} in {year}\n"
@@ -136,6 +165,8 @@ pub fn render(parish: Parish, year: dates.Year, clashes: [Clash], absent: [Label
     note.add("- {clash.lines.join("\n  ")}\n")
   }
 
+  if not changed.is_empty() { note.add("\nChanges in {year}\n") }
+  for change in changed { note.add("- {change}\n") }
   if not absent.is_empty() { note.add("\nNot due in {year}\n") }
   for label in absent { note.add("- {label.name} (line {label.line})\n") }
   note
@@ -262,6 +293,12 @@ fn describe_service(label: Label, times: Times) -> Text {
   "{label.name} at {times} (line {label.line})"
 }
 
+fn describe_change(event: Event) -> Text {
+  was = event.amended else panic("only a service that's touched is listed")
+  service = "{event.label.name} at {parish.clock_text(was.old_times.start)}"
+  "{dates.without_year(was.old_date)}: {service} is {was.by.outcome()} (line {was.by.line})"
+}
+
 fn source(parish: Parish, rank: Size, label: Label) -> Text {
   "({parish.ranks[rank].name}, line {label.line})"
 }
@@ -274,6 +311,10 @@ spec fn needs_explaining(placement: Placement, year: Span) -> Bool {
   due = placement.due.date
   kept_on = placement.kept_on else return year.first <= due <= year.last
   kept_on != due and (year.first <= due <= year.last or year.first <= kept_on <= year.last)
+}
+
+spec fn is_used(amendment: Amendment, events: [Event]) -> Bool {
+  any event in events { event.amended is some(it) and it.by == amendment }
 }
 
 // The observance is due in the year, or kept in it.

@@ -4,8 +4,10 @@ import ./samples { parish_with }
 fn note_for(year: dates.Year, lines: Str) -> Text {
   parish = parish_with(lines)
   placements = observances.place(parish, year)
-  clashes = find(parish, placements, agenda.draw_up(parish, placements))
-  render(parish, year, clashes, not_due(parish, placements)).trim_end()
+  planned = amendments.apply(parish, placements.year, agenda.draw_up(parish, placements))
+  clashes = find(parish, placements, planned)
+  absent = not_due(parish, placements, planned.events)
+  render(parish, year, clashes, changes(planned.events), absent).trim_end()
 }
 
 test "a transfer is explained, with the days that it passes and all that it displaces" {
@@ -231,4 +233,38 @@ test "lines that aren't due are listed in the file's order, but none that's lost
     - Dropped Before (line 14)
     - Squeezed Out (line 16)
     """
+}
+
+test "changes come between the clashes and the lines that aren't due, in their old order" {
+  expect note_for(2027, """
+    change Mass | on 14 Mar 2027 | to 1 Mar 2027 | 7:00
+    cancel  evensong | on 5 Mar 2028
+    service Mass | every Sunday | 9:00-9:45
+    service Children | every Sunday | 9:00 | at the Hall
+    service Evensong | every Sunday | 16:00
+    service Confirmation | on 1 May 2072 | 15:00
+    observance A | on 1 May | rank Memorial
+    observance B | on 1 May | rank Memorial
+    cancel EVENSONG | in 7 Mar 2027 to 14 Mar 2027
+    change Children | on 14 Mar 2027 | 6:00
+    CHANGE Mass | in 27 Dec 2027 to 2 Jan 2028 | at the Hall
+    """)
+    == """
+      St Anne's: 1 clash in 2027
+
+      Saturday 1 May 2027
+      - B (Memorial, line 13) is not kept, since its rank doesn't move.
+        The day goes to A (Memorial, line 12), because it has the same rank and an earlier line.
+
+      Changes in 2027
+      - Sunday 7 March: Evensong at 16:00 is cancelled (line 14)
+      - Sunday 14 March: Mass at 09:00 is changed (line 6)
+      - Sunday 14 March: Children at 09:00 is changed (line 15)
+      - Sunday 14 March: Evensong at 16:00 is cancelled (line 14)
+
+      Not due in 2027
+      - cancel evensong (line 7)
+      - Confirmation (line 11)
+      - change Mass (line 16)
+      """
 }

@@ -217,6 +217,84 @@ test "an observance that's moved into the year isn't listed as not due" with sce
   })
 }
 
+fn run_with(lines: Str, year: Int = 2027) -> CommandResult {
+  write_file("in", "{samples.st_annes}\n{lines}\n")
+  run_command("in {year} -o out")
+}
+
+test "the command counts the services that are cancelled and changed" with scenarios {
+  with_tool(() => {
+    expect run_with("""
+      cancel Evensong | on 7 Mar 2027 | note The choir is away
+      change Mass | on 14 Mar 2027 | usually 10:30 | 11:00-12:15 | at the Hall
+      change Evensong | on 21 Mar 2027 | to 20 Mar 2027
+      change Evensong | in 1 Aug 2027 to 29 Aug 2027 | at the Hall
+      change sung  eucharist | on 29 Mar 2027 | note The Bishop preaches
+      """)
+      == CommandResult {
+        stdout: """
+          Wrote 2027.ics with 165 events, and 12 monthly lists.
+          2027-clashes.txt explains 2 clashes.
+          Services: 1 cancelled, 8 changed.
+
+          """,
+      }
+
+    expect run_with("""
+      cancel Festal Eucharist | on 28 Mar 2027
+      change Mass | on 21 Mar 2027 | usually 10:30 | to 28 Mar 2027 | 18:00
+      cancel Mass | on 28 Mar 2027
+      """)
+      == CommandResult {
+        stdout: """
+          Wrote 2027.ics with 165 events, and 12 monthly lists.
+          2027-clashes.txt explains 2 clashes.
+          Services: 2 cancelled, 1 changed.
+
+          """,
+      }
+  })
+}
+
+test "a cancel or change line with nothing to touch in the year isn't due" with scenarios {
+  with_tool(() => {
+    lines = """
+      change Mass | on 7 Mar 2027 | 9:00
+      cancel Evensong | in 26 Dec 2027 to 2 Jan 2028
+      cancel Mass | in 26 Dec 2027 to 1 Jan 2028 | id early
+      """
+
+    expect run_with(lines, 2028) == CommandResult {
+      stdout: """
+        Wrote 2028.ics with 168 events, and 12 monthly lists.
+        2028-clashes.txt explains 1 clash.
+        Services: 1 cancelled, 0 changed.
+        2028-clashes.txt also lists 2 lines that aren't due.
+
+        """,
+    }
+  })
+}
+
+test "a mistaken cancel or change line is named, and nothing is written" with scenarios {
+  (lines, named) = each(
+    ("cancel Mass | on 7 Mar 2027", 13),
+    ("cancel Evensong | on 7 Mar 2027\ncancel Sung Eucharist | on 25 Mar 2027", 14),
+    (
+      "cancel Evensong | on 15 Aug 2027\nchange Evensong | in 1 Aug 2027 to 29 Aug 2027 | at the Hall",
+      14,
+    ),
+    ("change Evensong | on 26 Dec 2027 | to 1 Jan 2028", 13),
+  )
+
+  with_tool(() => {
+    refused = run_with(lines)
+    expect refused.exit_code == 1 and refused.stdout == ""
+    expect refused.stderr.starts_with("parish-year: line {named}: ")
+    expect read_file("out/2027.ics") is none
+  })
+}
+
 test "the parish's own file is never overwritten" with scenarios {
   with_tool(() => {
     write_file("out/2028.ics", typed)

@@ -23,7 +23,8 @@ pub fn make(typed: [u8], year: dates.Year, now: Moment) -> Outputs {
     placed = observances.place(source, year)
     drawn_up = amendments.apply(source, placed.year, agenda.draw_up(source, placed))
     found = clash_note.find(source, placed, drawn_up)
-    note = clash_note.render(source, year, found, clash_note.not_due(source, placed))
+    absent = clash_note.not_due(source, placed, drawn_up.events)
+    note = clash_note.render(source, year, found, clash_note.changes(drawn_up.events), absent)
     result.files.any(file => file.name == "{year}-clashes.txt" and file.contents == note)
       and any file in result.files {
         file.name == "{year}.ics" and ical.lists(file.contents.bytes, source, year, drawn_up.events)
@@ -48,13 +49,17 @@ pub fn make(typed: [u8], year: dates.Year, now: Moment) -> Outputs {
   planned = amendments.apply(parish, placements.year, agenda.draw_up(parish, placements))
   if planned.events.is_empty() { fail EmptyYear {} }
   clashes = clash_note.find(parish, placements, planned)
-  not_due = clash_note.not_due(parish, placements)
+  changes = clash_note.changes(planned.events)
+  not_due = clash_note.not_due(parish, placements, planned.events)
 
   calendar_name = "{year}.ics"
   note_name = "{year}-clashes.txt"
   var files: List<OutputFile> = [
     OutputFile { name: calendar_name, contents: ical.render(parish, year, planned.events, now) },
-    OutputFile { name: note_name, contents: clash_note.render(parish, year, clashes, not_due) },
+    OutputFile {
+      name: note_name,
+      contents: clash_note.render(parish, year, clashes, changes, not_due),
+    },
   ]
 
   for number in 1..=12 {
@@ -67,6 +72,11 @@ pub fn make(typed: [u8], year: dates.Year, now: Moment) -> Outputs {
     Wrote {calendar_name} with {planned.events.size.with_noun("event", "events")}, and 12 monthly lists.
     {note_name} explains {clashes.size.with_noun("clash", "clashes")}.
     """
+
+  if not changes.is_empty() {
+    cancelled = planned.events.count(event => event.is_cancelled())
+    summary.add("\nServices: {cancelled} cancelled, {changes.size - cancelled} changed.")
+  }
 
   if not not_due.is_empty() {
     count = not_due.size.with_noun("line that isn't", "lines that aren't")

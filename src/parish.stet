@@ -50,6 +50,10 @@ pub data Change { date: Date? = none, times: Times? = none, place: Text? = none 
 
 pub fn Amendment.cancels(self) -> Bool { @change is none }
 
+pub fn Amendment.outcome(self) -> Str {
+  if @cancels() { "cancelled" } else { "changed" }
+}
+
 pub const minutes_per_day = 24 * 60
 
 pub type ClockTime = Int where 0 <= it < minutes_per_day
