@@ -109,17 +109,16 @@ pub fn draw_up(parish: Parish, placements: Placements) -> Agenda {
   Agenda { events, replaced }
 }
 
-// The events of the day before the year begins, which may run on into it. They're in order of time.
-pub fn eve_of_year(parish: Parish, placements: Placements) -> List<Event> {
-  eve = dates.plus_days(placements.year.first, -1)
+// The events of one day, which may be in the year before.
+pub fn day_events(parish: Parish, placements: Placements, date: Date) -> List<Event> {
   var events = List<Event>()
-  if placements.holder(eve) is some(holder) { events = observance_events(parish, holder, eve) }
+  if placements.holder(date) is some(holder) { events = observance_events(parish, holder, date) }
   for scheduled in parish.services {
-    (held, _) = scheduled_events(parish, placements, scheduled, Span { first: eve, last: eve })
+    (held, _) = scheduled_events(parish, placements, scheduled, Span { first: date, last: date })
     events.append(held)
   }
 
-  events.sorted_by(event => event.times?.start else -1)
+  events
 }
 
 fn scheduled_events(

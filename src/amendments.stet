@@ -3,6 +3,7 @@ import time { Date }
 import unicode
 import ./agenda { Agenda, Amended, Event }
 import ./dates { in_words }
+import ./observances { Placements }
 import ./parish { Amendment, Parish }
 import ./parish_file { LineMistake, Mistakes }
 import ./schedule { Span }
@@ -12,10 +13,23 @@ pub fn apply(parish: Parish, year: Span, take planned: Agenda) -> Agenda {
   index = Index(planned.events)
   earliest = earliest_lines(parish.amendments, index)
   check(parish.amendments, year, index, earliest)
-  Agenda {
-    events: amend_all(parish.amendments, planned.events, earliest),
-    replaced: planned.replaced,
+  var events = amend_all(parish.amendments, planned.events, earliest)
+  events.sort_by(event => event.order())
+  Agenda { events, replaced: planned.replaced }
+}
+
+// The events of the day before the year begins, which may run on into it. They're in order of time,
+// and as changed, though last year's mistakes aren't looked for.
+pub fn eve_of_year(parish: Parish, placements: Placements) -> List<Event> {
+  eve = dates.plus_days(placements.year.first, -1)
+  var days: List<Date> = [eve]
+  for it in parish.amendments {
+    if it.change?.date == eve { days.push_unique(it.days.first) }
   }
+
+  settled = days.sorted().flat_map(date => agenda.day_events(parish, placements, date))
+  events = amend_all(parish.amendments, settled, earliest_lines(parish.amendments, Index(settled)))
+  events.filter(event => event.date == eve).sorted_by(event => event.times?.start else -1)
 }
 
 // Finds a line's services without going through the whole year. The events are in order of date.
@@ -118,7 +132,6 @@ fn amend_all(amendments: [Amendment], events: [Event], earliest: [Size?]) -> Lis
     amended.push(if earliest[at] is some(i) { amend(event, amendments[i]) } else { event })
   }
 
-  amended.sort_by(event => event.order())
   amended
 }
 

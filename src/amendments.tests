@@ -1,4 +1,3 @@
-import ./observances
 import ./samples
 
 fn amended(lines: Str, year: dates.Year = 2027) -> List<Event> {

@@ -2,7 +2,7 @@
 // due.
 import time { Date }
 import unicode
-import ./agenda { Agenda, Event, Replaced, eve_of_year }
+import ./agenda { Agenda, Event, Replaced }
 import ./amendments
 import ./clock
 import ./dates { in_words }
@@ -34,7 +34,7 @@ pub fn find(parish: Parish, placements: Placements, agenda: Agenda) -> List<Clas
   }
 
   clashes.append(agenda.replaced.map(replaced => replaced_service(parish, placements, replaced)))
-  overlapping = overlaps(eve_of_year(parish, placements) + agenda.events)
+  overlapping = overlaps(amendments.eve_of_year(parish, placements) + agenda.events)
   clashes.append(overlapping.filter(clash => placements.year.has(clash.date)))
   clashes.append(agenda.events.filter_map(event => clock_change(parish, event)))
   clashes.sort_by(clash => clash.date)
@@ -241,6 +241,7 @@ fn overlaps(events: [Event]) -> List<Clash> {
   var clashes = List<Clash>(), last_to_end = Map<Text, Booking>()
   for event in events {
     times = event.times else continue
+    if event.is_cancelled() { continue }
     start = event.date.day_number() * parish.minutes_per_day + times.start
     end = start + if times.end is none { 1 } else { times.minutes() }
     booking = Booking { end, description: describe_service(event.label, times) }
@@ -263,6 +264,7 @@ fn overlaps(events: [Event]) -> List<Clash> {
 
 fn clock_change(parish: Parish, event: Event) -> Clash? {
   times = try event.times
+  if event.is_cancelled() { return none }
   problem = match parish.zone.to_moment(clock.local_start(event.date, times)) {
     :unique(_) => return none
     :ambiguous(_, _) => "comes twice as the clocks go back. The calendar has the first"

@@ -1,4 +1,5 @@
 import time
+import ./readers
 import ./samples { parish_with }
 
 fn note_for(year: dates.Year, lines: Str) -> Text {
@@ -267,4 +268,51 @@ test "changes come between the clashes and the lines that aren't due, in their o
       - Confirmation (line 11)
       - change Mass (line 16)
       """
+}
+
+fn clashes_in(year: dates.Year, lines: Str) -> List<Text> {
+  entries = readers.read_note(note_for(year, lines))
+  entries.filter(it => not it.starts_with("Changes in") and not it.starts_with("Not due in"))
+}
+
+test "changes of the clocks go by the services as changed" {
+  expect clashes_in(2027, """
+    service Watch | every Sunday | 1:30
+    service Lauds | every Monday | 6:00 | at the Chapel
+    cancel Watch | on 28 Mar 2027
+    change Watch | on 31 Oct 2027 | 3:00
+    change Lauds | on 29 Mar 2027 | to 28 Mar 2027 | 1:15
+    """)
+      is [clash]
+    and clash.starts_with(
+      "Sunday 28 March 2027: Lauds at 01:15 (line 7) starts at a time that is skipped"
+    )
+}
+
+test "an overlap across the new year goes by last year's final night as changed" {
+  (amendment, overlapped) = each(
+    ("cancel Watch | on 24 Dec 2027", "Watch at 23:00–00:45 (line 6)"),
+    ("cancel Watch | in 24 Dec 2027 to 31 Dec 2027", ""),
+    ("change Watch | on 31 Dec 2027 | 22:00-23:45", ""),
+    ("change Watch | on 31 Dec 2027 | at the Hall", ""),
+    ("change Watch | on 31 Dec 2027 | to 30 Dec 2027", ""),
+    ("change Vigil | on 1 Jun 2027 | to 31 Dec 2027 | 22:00-1:00", "Vigil at 22:00–01:00 (line 9)"),
+    (
+      "change Watch | on 24 Dec 2027 | to 31 Dec 2027 | 23:30-2:00",
+      "Watch at 23:30–02:00 (line 6)",
+    ),
+  )
+
+  clashes = clashes_in(2028, """
+    service Watch | every Friday | 23:00-00:45
+    service Mass | on 1 Jan | 0:30
+    observance Saint | on 1 Jun | rank Festival
+      service Vigil | 19:00
+    {amendment}
+    """)
+  if overlapped.is_empty() {
+    expect clashes.is_empty()
+  } else {
+    expect clashes is [clash] and clash.contains("Mass at 00:30 (line 7) overlaps {overlapped}")
+  }
 }

@@ -256,6 +256,29 @@ test "the command counts the services that are cancelled and changed" with scena
   })
 }
 
+test "a change can make an overlap, but not with a cancelled service" with scenarios {
+  with_tool(() => {
+    expect run_with("""
+      change Evensong | on 7 Mar 2027 | 11:00-11:50
+      change Evensong | on 14 Mar 2027 | 11:00-11:50
+      cancel Mass | on 14 Mar 2027 | id Mass
+      change Evensong | on 21 Mar 2027 | 11:00-11:50 | at the Hall
+      """)
+      == CommandResult {
+        stdout: """
+          Wrote 2027.ics with 165 events, and 12 monthly lists.
+          2027-clashes.txt explains 3 clashes.
+          Services: 1 cancelled, 3 changed.
+
+          """,
+      }
+
+    expect lines_starting("- Evensong", "out/2027-clashes.txt") == [
+      "- Evensong at 11:00–11:50 (line 7) overlaps Mass at 10:30–11:45 (line 6), in the same place.",
+    ]
+  })
+}
+
 test "a cancel or change line with nothing to touch in the year isn't due" with scenarios {
   with_tool(() => {
     lines = """
