@@ -1,5 +1,6 @@
 // These tests go from typed lines to the text of the published files.
 import tasks
+import ./amended_model
 import ./model
 import ./readers { contents_of, read_calendar, read_note, read_page, shown_text }
 import ./samples
@@ -317,5 +318,42 @@ test "two years that are both written agree on every transfer across their new y
 
     arrivals = read_calendar(contents_of(later, "{year + 1}.ics")).entries
     expect arrivals.count(it => (it.description else "").ends_with(" {year}")) == promised.size
+  }
+}
+
+fn is_about_a_loss(entry: Str) -> Bool { entry.contains(", because ") }
+
+fn matches_the_amended_model(parish: amended_model.Parish, year: model.Year) {
+  refused = parish.refused_lines(year)
+  expect refused_lines(parish.typed(), year) == refused
+  if not refused.is_empty() { return }
+
+  plain = make(amended_model.Parish { ..parish, lines: [] }.typed(), year, Moment.epoch())
+  made = make(parish.typed(), year, Moment.epoch())
+  ids = read_calendar(contents_of(plain, "{year}.ics")).entries.map(it => it.id)
+  expect read_calendar(contents_of(made, "{year}.ics")).entries == parish.entries(year, ids)
+
+  page = contents_of(made, if year == 2027 { "2027-12.html" } else { "2028-01.html" })
+  expect read_page(page).sorted() == parish.items(year).sorted()
+
+  note = read_note(contents_of(made, "{year}-clashes.txt"))
+  expect note.filter(it => is_about_a_loss(it))
+    == read_note(contents_of(plain, "{year}-clashes.txt")).filter(it => is_about_a_loss(it))
+  expect note.filter(it => it.contains(" overlaps ")).map(it => copy it.cut_text(" overlaps ").0)
+    == parish.overlapping(year)
+  expect note.filter(
+    it => ["Changes in ", ": cancel ", ": change "].any(words => it.contains(words))
+  ) == parish.noted(year)
+}
+
+test "drawn cancel and change lines are refused or published as in their model" (
+  parish: amended_model.Parish,
+) {
+  set_time_limit(120s)
+  for year in 2027..=2028 {
+    matches_the_amended_model(parish, year)
+
+    // Many drawn files are refused, so try each one as its keeper might mend it too.
+    matches_the_amended_model(parish.without_refused_lines(year), year)
   }
 }
