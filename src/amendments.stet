@@ -98,8 +98,13 @@ fn objection(
   for at in touched {
     event = index.events[at]
     if by_day.get(event.date) is some(other) { return matches_two(index.events[other], event) }
-    if earliest[at] is some(first) and first != i { return is_taken(event, amendments[first]) }
     by_day[event.date] = at
+  }
+
+  for at in touched {
+    if earliest[at] is some(first) and first != i {
+      return is_taken(index.events[at], amendments[first])
+    }
   }
 
   none

@@ -71,6 +71,11 @@ test "a line that matches two services on one day is refused" {
   ]
 }
 
+test "a line that matches two is told so, even if an earlier line has one of them" {
+  lines = "cancel Mass | on 7 Mar 2027 | id early\nchange Mass | on 7 Mar 2027 | 11:00"
+  expect mistakes_in(lines) is [mistake] and mistake.starts_with("14: it matches both")
+}
+
 test "each later line that touches the same service on the same day is refused" {
   expect mistakes_in("""
     cancel Evensong | on 15 Aug 2027
