@@ -17,7 +17,7 @@ pub data Event {
   place: Text? = none,
   part_of: Text? = none,  // The name of the observance, for one of its own services.
   transferred_from: Date? = none,
-  amended: Amended? = none,
+  amended: Frozen<Amended>? = none,  // Few events have one, so it's kept apart.
 }
 
 // The line that touched a service, and how the service was before.

@@ -142,12 +142,12 @@ fn amend_all(amendments: [Amendment], events: [Event], earliest: [Size?]) -> Lis
 
 fn amend(take event: Event, amendment: Amendment) -> Event {
   times = event.times else panic("only a service is touched")
-  event.amended = Amended {
+  event.amended = Frozen.of(Amended {
     by: amendment,
     old_date: event.date,
     old_times: times,
     old_place: event.place,
-  }
+  })
 
   if amendment.change is some(change) {
     if change.date is some(date) { event.date = date }
