@@ -84,6 +84,8 @@ pub fn draw_up(parish: Parish, placements: Placements) -> Agenda {
     }
   }
 
+  claim if succeeds { are_in_order_of_date(result.events) }
+
   var events = List<Event>(), replaced = List<Replaced>()
   for placement in placements.all {
     invariant every event in events { is_of_an_observance(event, parish, placements) }
@@ -281,6 +283,12 @@ fn check_ids(events: [Event]) {
   }
 }
 
+pub spec fn are_in_order_of_date(events: [Event]) -> Bool {
+  every j in 0..events.size {
+    every i in 0..j { events[i].date <= events[j].date }
+  }
+}
+
 spec fn have_distinct_ids(events: [Event]) -> Bool {
   every j in 0..events.size {
     every i in 0..j { events[i].id != events[j].id }
@@ -364,6 +372,7 @@ spec fn shows_observance(event: Event, parish: Parish, placement: Placement) -> 
     and event.label == placement.observance.label
     and event.times is none
     and event.place is none
+    and event.amended is none
     and event.part_of is none
     and is_on_its_day(event, placement)
 }
@@ -400,6 +409,7 @@ spec fn shows_scheduled(
 
 spec fn is_as_typed(event: Event, parish: Parish, service: Service) -> Bool {
   event.label == service.label
+    and event.amended is none
     and event.times == service.times
     and event.place == if service.place is none { parish.place } else { service.place }
 }

@@ -1,7 +1,7 @@
 // Applies the `cancel` and `change` lines to a year whose clashes are settled.
 import time { Date }
 import unicode
-import ./agenda { Agenda, Amended, Event }
+import ./agenda { Agenda, Amended, Event, are_in_order_of_date }
 import ./dates { in_words }
 import ./observances { Placements }
 import ./parish { Amendment, Parish }
@@ -9,6 +9,33 @@ import ./parish_file { LineMistake, Mistakes }
 import ./schedule { Span }
 
 pub fn apply(parish: Parish, year: Span, take planned: Agenda) -> Agenda {
+  proved require are_in_order_of_date(planned.events)
+
+  // The three mistakes are refused, and nothing else is.
+  claim succeeds == every i in 0..parish.amendments.size {
+    is_sound(parish.amendments, i, year, (old planned).events)
+  }
+
+  // Subscribers lose no event and get no duplicate.
+  claim if succeeds {
+    is_permutation(result.events.map(it => it.id), (old planned).events.map(it => it.id))
+  }
+
+  // Each event is there as its line says, or as it was if it has none, and there are no others.
+  claim if succeeds {
+    every before in (old planned).events {
+      any after in result.events { becomes(before, parish.amendments, after) }
+    }
+  }
+
+  claim if succeeds {
+    every after in result.events {
+      any before in (old planned).events { becomes(before, parish.amendments, after) }
+    }
+  }
+
+  claim if succeeds { result.replaced == (old planned).replaced }
+
   if parish.amendments.is_empty() { return planned }
   index = Index(planned.events)
   earliest = earliest_lines(parish.amendments, index)
@@ -27,20 +54,36 @@ pub fn eve_of_year(parish: Parish, placements: Placements) -> List<Event> {
     if it.change?.date == eve { days.push_unique(it.days.first) }
   }
 
-  settled = days.sorted().flat_map(date => agenda.day_events(parish, placements, date))
+  settled =
+    days.flat_map(date => agenda.day_events(parish, placements, date)).sorted_by(it => it.date)
   events = amend_all(parish.amendments, settled, earliest_lines(parish.amendments, Index(settled)))
   events.filter(event => event.date == eve).sorted_by(event => event.times?.start else -1)
 }
 
-// Finds a line's services without going through the whole year. The events are in order of date.
+// Finds a line's services without going through the whole year.
 type Index { events: [Event], names: List<Text> }
+  claim are_in_order_of_date(@events)
+  claim @names.size == @events.size
+  claim every at, event in @events { @names[at] == unicode.name_key(event.label.name) }
 
 fn Index.new(events: [Event]) -> Index {
+  proved require are_in_order_of_date(events)
+  claim result.events == events
+
   Index { events, names: events.map(event => unicode.name_key(event.label.name)) }
 }
 
 // Returns positions in `events`.
 fn Index.touched_by(self, amendment: Amendment) -> List<Size> {
+  claim every at in result { at < @events.size and touches(amendment, @events[at]) }
+  claim every at, event in @events {
+    if touches(amendment, event) { result.has(at) }
+  }
+
+  claim every j in 0..result.size {
+    every i in 0..j { result[i] < result[j] }
+  }
+
   name = unicode.name_key(amendment.name)
   first = @events.partition_point(event => event.date < amendment.days.first)
   end = @events.partition_point(event => event.date <= amendment.days.last)
@@ -60,9 +103,25 @@ fn is_chosen(amendment: Amendment, event: Event) -> Bool {
 
 // For each event, the position in `amendments` of the first that touches it.
 fn earliest_lines(amendments: [Amendment], index: Index) -> List<Size?> {
+  claim are_earliest(result, amendments, index.events)
+
   var earliest: List<Size?> = List.filled(index.events.size, none)
   for i, amendment in amendments {
-    for at in index.touched_by(amendment) {
+    invariant are_earliest(earliest, amendments[..i], index.events)
+
+    spec before = earliest
+    touched = index.touched_by(amendment)
+    for done, at in touched {
+      invariant earliest.size == before.size
+      invariant every other in 0..before.size {
+        earliest[other]
+          == if before[other] is none and touched[..done].has(other) {
+            some(i)
+          } else {
+            before[other]
+          }
+      }
+
       if earliest[at] is none { earliest[at] = i }
     }
   }
@@ -71,6 +130,9 @@ fn earliest_lines(amendments: [Amendment], index: Index) -> List<Size?> {
 }
 
 fn check(amendments: [Amendment], year: Span, index: Index, earliest: [Size?]) {
+  proved require are_earliest(earliest, amendments, index.events)
+  claim succeeds == every i in 0..amendments.size { is_sound(amendments, i, year, index.events) }
+
   var lines = List<LineMistake>()
   for i, amendment in amendments {
     if objection(amendments, i, year, index, earliest) is some(message) {
@@ -88,6 +150,9 @@ fn objection(
   index: Index,
   earliest: [Size?],
 ) -> Text? {
+  proved require i < amendments.size, are_earliest(earliest, amendments, index.events)
+  claim (result is none) == is_sound(amendments, i, year, index.events)
+
   amendment = amendments[i]
   touched = index.touched_by(amendment)
   if touched.is_empty() and year.has(amendment.days.first) and year.has(amendment.days.last) {
@@ -95,7 +160,12 @@ fn objection(
   }
 
   var by_day = Map<Date, Size>()
-  for at in touched {
+  for done, at in touched {
+    invariant every seen in touched[..done] { by_day.get(index.events[seen].date) == seen }
+    invariant every date, seen in by_day {
+      touched[..done].has(seen) and index.events[seen].date == date
+    }
+
     event = index.events[at]
     if by_day.get(event.date) is some(other) { return matches_two(index.events[other], event) }
     by_day[event.date] = at
@@ -156,4 +226,66 @@ fn amend(take event: Event, amendment: Amendment) -> Event {
   }
 
   event
+}
+
+spec fn touches(amendment: Amendment, event: Event) -> Bool {
+  event.times is some(times)
+    and unicode.name_key(event.label.name) == unicode.name_key(amendment.name)
+    and amendment.days.first <= event.date <= amendment.days.last
+    and (if amendment.usual_start is some(start) { times.start == start } else { true })
+    and if amendment.service_id is some(id) { event.label.id == id } else { true }
+}
+
+// Line `i` has none of the three mistakes.
+spec fn is_sound(amendments: [Amendment], i: Int, year: Span, events: [Event]) -> Bool {
+  amendment = amendments.get(i) else return false
+  days = amendment.days
+  is_within_year = year.first <= days.first <= year.last and year.first <= days.last <= year.last
+  (not is_within_year or any event in events { touches(amendment, event) })
+    and (every b in 0..events.size {
+      every a in 0..b {
+        not (touches(amendment, events[a])
+          and touches(amendment, events[b])
+          and events[a].date == events[b].date)
+      }
+    })
+    and every event in events {
+      every earlier in 0..i {
+        not (touches(amendment, event) and touches(amendments[earlier], event))
+      }
+    }
+}
+
+spec fn are_earliest(earliest: [Size?], amendments: [Amendment], events: [Event]) -> Bool {
+  earliest.size == events.size and every at, event in events {
+    match earliest[at] {
+      none => every it in amendments { not touches(it, event) }
+      some(i) => i < amendments.size
+        and touches(amendments[i], event)
+        and every earlier in 0..i { not touches(amendments[earlier], event) }
+    }
+  }
+}
+
+spec fn becomes(before: Event, amendments: [Amendment], after: Event) -> Bool {
+  after.label == before.label
+    and (after == before or any it in amendments { touches(it, before) })
+    and every it in amendments {
+      if touches(it, before) { is_amended(before, it, after) }
+    }
+}
+
+spec fn is_amended(before: Event, amendment: Amendment, after: Event) -> Bool {
+  after.id == before.id
+    and after.label == before.label
+    and after.part_of == before.part_of
+    and after.transferred_from == before.transferred_from
+    and after.date == (amendment.change?.date else before.date)
+    and after.times == (amendment.change?.times else before.times)
+    and after.place == (amendment.change?.place else before.place)
+    and after.amended is some(was)
+    and was.by == amendment
+    and was.old_date == before.date
+    and was.old_times == before.times
+    and was.old_place == before.place
 }

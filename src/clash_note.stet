@@ -43,6 +43,11 @@ pub fn find(parish: Parish, placements: Placements, agenda: Agenda) -> List<Clas
 
 // A line for each service that's cancelled or changed, in the order that they had before.
 pub fn changes(events: [Event]) -> List<Text> {
+  claim result.size == events.count(event => event.amended is not none)
+  claim every event in events {
+    if event.amended is not none { result.has(describe_change(event)) }
+  }
+
   touched = events.filter(event => event.amended is not none)
   touched.sorted_by(event => event.old_order()).map(event => describe_change(event))
 }
@@ -145,6 +150,21 @@ pub proof fn no_service_is_lost(
       or any it in planned.replaced {
         it.service == typed.service and clashes.has(replaced_service(parish, placements, it))
       }
+  }
+}
+
+// Each `cancel` or `change` line is in the note, unless the file is refused.
+pub proof fn no_amendment_is_lost(
+  parish: Parish,
+  placements: Placements,
+  events: [Event],
+  typed: Amendment,
+) {
+  require parish.amendments.has(typed)
+  claim if changes(events) returns changed and not_due(parish, placements, events) returns absent {
+    absent.has(label_of(typed)) or any event in events {
+      event.amended?.by == typed and changed.has(describe_change(event))
+    }
   }
 }
 
