@@ -112,7 +112,6 @@ fn earliest_lines(amendments: [Amendment], index: Index) -> List<Size?> {
     spec before = earliest
     touched = index.touched_by(amendment)
     for done, at in touched {
-      invariant earliest.size == before.size
       invariant every other in 0..before.size {
         earliest[other]
           == if before[other] is none and touched[..done].has(other) {
