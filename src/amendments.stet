@@ -267,11 +267,13 @@ spec fn are_earliest(earliest: [Size?], amendments: [Amendment], events: [Event]
 }
 
 spec fn becomes(before: Event, amendments: [Amendment], after: Event) -> Bool {
-  after.label == before.label
-    and (after == before or any it in amendments { touches(it, before) })
-    and every it in amendments {
-      if touches(it, before) { is_amended(before, it, after) }
-    }
+  opaque
+
+  claim if result { after.label == before.label }
+
+  (after == before or any it in amendments { touches(it, before) }) and every it in amendments {
+    if touches(it, before) { is_amended(before, it, after) }
+  }
 }
 
 spec fn is_amended(before: Event, amendment: Amendment, after: Event) -> Bool {

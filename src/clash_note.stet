@@ -151,6 +151,13 @@ pub proof fn no_service_is_lost(
         it.service == typed.service and clashes.has(replaced_service(parish, placements, it))
       }
   }
+
+  // Any one day that it's due will do.
+  prove if agenda.draw_up(parish, placements) returns settled
+      and typed.schedule.occurrences(placements.year).first() is some(due) {
+    (any event in settled.events { event.label == typed.service.label })
+      or any it in settled.replaced { it.date == due.date and it.service == typed.service }
+  }
 }
 
 // Each `cancel` or `change` line is in the note, unless the file is refused.
