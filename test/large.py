@@ -17,14 +17,14 @@ def service_name(number):
     return f"{number} " + "x" * (number % 7) + "Bríd, 聖; 🕯\\n" * (number % 11 + 1)
 
 
-def write_calendar(start):
+def write_calendar(start, amendments=()):
     lines = ["parish Large | id large.example | zone Asia/Tokyo", "rank Feast | moves"]
     for number in range(SERVICE_COUNT):
         lines.append(f"service {service_name(number)} | every {WEEKDAYS[number % 7]} | {start}")
     for number in range(FEAST_COUNT):
         lines.append(f"observance Feast {number} | on 1 Jan | rank Feast")
     with open("parish.txt", "w", encoding="utf-8") as file:
-        file.write("\n".join(lines))
+        file.write("\n".join(lines + list(amendments)))
     subprocess.run([os.environ["PROGRAM"], "parish.txt", "2028", "--out", "site"], check=True)
 
 
@@ -82,3 +82,26 @@ after = read_calendar()
 assert sorted(after.values()) == expected_events("093000")
 for uid, (name, start) in before.items():
     assert (after[uid][0], after[uid][1][:8]) == (name, start[:8])
+
+# Each even service is cancelled for the whole year by one line. Each odd one has a line for every
+# day that it's held, which moves it to the last day of the year.
+amendments = []
+for number in range(SERVICE_COUNT):
+    name = service_name(number)
+    if number % 2 == 0:
+        amendments.append(f"cancel {name} | in 1 Jan 2028 to 31 Dec 2028")
+    else:
+        days = [day for day in YEAR if day.weekday() == number % 7]
+        amendments += [f"change {name} | on {day:%d %b %Y} | to 31 Dec 2028" for day in days]
+
+
+def amended(name, start):
+    if name.startswith("Feast"):
+        return (name, start)
+    if int(name.split()[0]) % 2 == 0:
+        return (f"Cancelled: {name}", start)
+    return (name, "20281231T093000Z")
+
+
+write_calendar("18:30", amendments)
+assert read_calendar() == {uid: amended(*event) for uid, event in after.items()}
