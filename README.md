@@ -62,16 +62,51 @@ Type a longer vigil as two services with different names or ids, such as `18:00-
   of equal or higher rank, and may displace a lower one there. Of two that wait, the higher goes first,
   and then the one that was due first.
 - A year is refused as too full if every one of its days ends with some observance still waiting. The
-  command names the earliest line that's waiting on 31 December.
+  command names the earliest line that's waiting on 31 December. Only the year that you ask for is
+  judged, so the year after a refused one is still written, and may lack a transfer out of that year.
 - Indented services belong to the observance above them, and move or are dropped with it.
 - Any other service stays on its day. If it has a rank, it's replaced when the day's observance ranks
   higher and has services of its own. Without a rank it's always held.
 - Services that overlap in one place are both listed, and the note points them out. It goes by typed
   ends, so it doesn't notice a service that starts in the hour after one with no end.
 
-After the clashes, under `Not due in 2028`, the note lists each observance and unindented service that's
+At its end, under `Not due in 2028`, the note lists each observance and unindented service that's
 due on no day of the year and isn't moved into it, and the command says how many there are. They aren't
 clashes or mistakes, but look there for a mistyped year.
+
+## Cancelling or changing a service
+`except` takes a service away without a word. To tell your readers, add one of these lines, unindented,
+anywhere after the parish's:
+
+    cancel Evensong | on 7 Mar 2027 | note The choir is away
+    change Mass | on 14 Mar 2027 | usually 10:30 | 11:00-12:15 | at the Hall
+    change Evensong | on 21 Mar 2027 | to 20 Mar 2027
+    change Evensong | in 1 Aug 2027 to 29 Aug 2027 | at the Hall
+
+A line has `on` and one day, or `in` and one run of days with both its ends. Every date needs its year.
+It touches each service of that name, ignoring case and spacing, that's held on those days, indented or
+not. Go by the calendar with its clashes settled and before any of these lines, so a transferred feast's
+service is found on the feast's new day. To choose between two of one name, add `usually` and its start,
+or `id` and its id, which is its name unless you gave it one.
+
+A `change` has at least one of a time, `at`, `to` and `note`, and what it doesn't give stays. Its time is
+read like any service's, so `11:00` lasts an hour. `to` needs `on` and a day in the same year, and the
+service is held there whatever that day's observance. A `cancel` can have a `note`, but none of the other
+three. Cancelling an observance's services doesn't bring back one that they replaced.
+
+Every event keeps its identifier, and readers see this in the calendar and the monthly lists:
+- A cancelled service stays, as `Cancelled: Evensong`. It has `STATUS:CANCELLED`, and the lists strike
+  it through.
+- One whose day, times or place now differ says `Changed from Sunday 14 March 2027, 10:30, Church`.
+- The lists also show a moved one on its old day, struck through, with `Moved to Saturday 20 March`.
+- The line's `note` comes last, after the service's own.
+
+After its clashes, your note lists each service that's touched under `Changes in 2027`, and the command
+counts them. Overlaps and changes of the clocks go by the services as changed, without cancelled ones.
+
+In the year that you ask for, a line is refused if it matches two services on one day, if an earlier line
+touches the same service on the same day, or if it touches nothing though all its days are in that year.
+Any other line that touches nothing is listed as not due, so last year's lines can stay in the file.
 
 ## Corrections
 An event is known to subscribers' calendars by the parish's `id`, its name and its year (or its day,
@@ -79,18 +114,15 @@ for an `every` line). So you can correct its time, place, note, rank or `on` dat
 again, as long as the date is counted from the same year (`1 Jan` and `25 Dec + 7` aren't). Never change
 the parish's `id`. To rename a line, add `| id` and its old name.
 
-To change the time for just one week, add `| except 5 Mar 2028` to the line, and type it again with
-`every Sunday | in 5 Mar 2028` and the new time. An `on` line would be a new event to subscribers.
-
 Two services of one name on one day, such as two Sunday Masses, need telling apart, and so do two `on`
 lines of one name in one year. The command asks you to give one of them an `id`. If the other is
 already published, give it to the new one, whichever line is named.
 
 ## What's proved
-The proofs start from your file as it was read, and from the days that each line is due. They're about
-runs that succeed, so they rule out neither a crash nor the refusal of a good file.
+The proofs start from your file as it was read, and from the days that each line is due. Unless one says
+otherwise, they're about runs that succeed, so they rule out neither a crash nor the refusal of a good file.
 
-**Clashes**, by your ranks:
+**Clashes**, by your ranks, and before any `cancel` or `change` line:
 - A transferred observance never takes a day on which one of equal or higher rank is due, and no day
   has two. That holds for the events in the calendar file too.
 - One loses its day only to a higher rank, or to an equal that's due on it too. It moves only if its
@@ -103,20 +135,31 @@ runs that succeed, so they rule out neither a crash nor the refusal of a good fi
 - The note has an entry for each of the year's observances that's moved or dropped, each that's moved
   into the year, and each service that's replaced. What the entry says is only tested.
 
+**`cancel` and `change` lines**, applied to the year once its clashes are settled:
+- They leave it exactly the same identifiers and the same replaced services, and alter no event that they
+  don't touch. That the clashes are settled in the same way with and without them is only tested.
+- A service that's touched has the day, times and place that its line gives, and keeps the rest.
+- Once they've been read, they're refused just when one has one of the three mistakes above. Which line is
+  named, and in what words, is only tested.
+
 **No line is lost:**
 - Each observance and unindented service is in the calendar file or the note, unless it's `unlisted` and
   keeps its day. That a clash's entry names its line is only tested.
+- Each `cancel` or `change` line has an entry in the note for every service that it touches, or else is
+  listed as not due. The entries' words and order are only tested.
 - The lines that are listed as not due are just those that are neither due in the year nor moved into it,
-  in the file's order. How the note lays them out, and the count that's printed, are only tested.
+  and the `cancel` and `change` lines that touch nothing in it, in the file's order. How the note lays
+  them out, and the counts that are printed, are only tested.
 
 **The calendar file:**
 - It has each observance that's kept in the year, unless it's `unlisted`, with its own services, each
-  other service that's held, and no other event.
+  other service that's held, and no other event. Just those that a `cancel` line touches are marked and
+  titled as cancelled.
 - Each event's identifier is made from the ids and from when its line is due, and nothing else. So no
   time, place, note, rank, line number or transfer changes it, and nor does another `on` date that's
   counted from the same year.
 - Unfolding and unescaping the file gives back the parish's name, and each event's identifier, name,
-  place and note. A service with no place of its own has the parish's.
+  place and notes. A service has the parish's place, unless it has its own or a `change` gives it one.
 - Every line fits in 75 bytes, and a long one is cut only between characters. An accent that's stored
   apart from its letter counts as a character, and unfolding joins the two again.
 
@@ -134,9 +177,11 @@ runs that succeed, so they rule out neither a crash nor the refusal of a good fi
 - That a tie goes to the earlier line, and which of two equals that wait goes first.
 - How dates and times are written in the calendar file, with time zones, and the order of its events.
 - That identifiers are the same as earlier versions of the program made.
+- The `Changed from` line, and when it's given.
 - The monthly lists, and the note's words, overlaps and changes of the clocks.
 - That two years in a row, if both are written, agree on every transfer across their new year.
 - Saving the files, with a full disk, a run that's cut off, or two runs at once.
 
 One test draws whole parishes, with `every` lines, seasons and clashes around Easter and the new year.
 It reads back all that's published, and compares it with the separate model in src/model.tests.
+Another does the same for `cancel` and `change` lines around a new year, with src/amended_model.tests.
