@@ -1,17 +1,14 @@
 # Notes
 
 ## Open questions
-- **Should a `cancel` or `change` line end an observance's indented services, as other lines do?** It
-  doesn't, since it's allowed anywhere. So a service that's indented under one belongs to the observance
-  above it, even if it was meant as a stand-in for the cancelled service.
-- **How should a line choose between two services with the same name, start and id?** That happens when a
-  feast's own `Mass` is at the time of an unranked weekly one. The line is refused until one of them is given
-  an `id`, which makes that one a new event to subscribers.
+- **Should a `transfer` line ever take a day from an observance of equal or higher rank?** It doesn't, by
+  rule 1, and the line is refused. That goes for one that's only there because a clash moved it, too: in 2027
+  another Feast can't have 29 March, where the Annunciation lands. Give that one a `transfer` line as well.
 
 ## Rules that must always hold
 1. A transferred observance never displaces one of equal or higher rank.
 2. A day has one observance at most. One that loses its day loses it by my ranks, and if its rank
-   moves, it goes to the very next free day.
+   moves, it goes to the very next free day. Only my `transfer` line puts one anywhere else.
 3. Nothing that I typed vanishes or moves without the note saying why. Each observance and unindented
    service shows in the year's calendar or its note, unless it's unlisted and keeps its day.
 4. An event keeps its identifier when I correct its time, and no two events in a file share one.
@@ -21,7 +18,8 @@
 8. A file that's still accepted gives the same events, with the same identifiers, as in earlier versions.
 9. With or without my `cancel` and `change` lines, a year's calendar has exactly the same identifiers.
 10. Those lines alter no event that they don't touch, no transfer and no replacement.
-11. Each of those lines shows in the note, or the file is refused.
+11. Each `cancel`, `change` and `transfer` line shows in the note, or the file is refused.
+12. A transferred observance and its services keep their identifiers.
 
 ## Other rules
 - A free day is one with no observance of equal or higher rank. So a transfer can take the day of a lower
@@ -39,23 +37,31 @@
   like `1 Jan to Sunday after 25 Dec`, is refused, since it could mean nearly a whole year.
 - A season can't be named like a date, such as `Easter`, or have a comma in its name.
 - Names of ranks, seasons and ids ignore case and spacing. No text can hold a `|` or a control character.
-- An indented service is refused under a comment that looks like an observance's line, with its `|`.
+- An indented service is refused under a `cancel`, `change` or `transfer` line, even after comments or blank
+  lines, and under a comment that looks like an observance's line, with its `|`.
 - A line ends with LF or CR LF. Any other kind of line break inside one is refused, even in a comment.
 - In every text, a run of spaces, tabs or no-break spaces is published as one space.
 - The years before and after are settled too, so a transfer can cross the new year, and both years'
   notes explain it. An observance with no free day by the end of the next year is dropped, with a note.
 - An observance is waiting when the day that it lost ends, but not when its new day ends. Only the year
   that's asked for is judged too full, and it counts what was due from 1 January of the year before.
+  One that a `transfer` line moves is never waiting.
+- A `transfer` line gets its day only if no equal or higher rank would have it were the observance not due
+  at all. So it's refused even for the day that a clash would give it, if an equal is waiting behind it.
+- Of two `transfer` lines to one day, the lower rank's is refused, and in a tie the later line.
+- The `transfer` lines of the years before and after count when those years are settled, though they're
+  listed as not due. One that can't be carried out is passed over, as if it weren't there.
+- Under one day in the note, `transfer` lines come after the observances that lost it, in the file's order.
 - In the note, a run of taken days gives both its years if it ends in a later year than it begins.
 - The zone is a region and a city, or `UTC`. `GMT` and `EST` are refused, since they have no summer time.
 - The calendar gives times in UTC, by the time zone rules built into the program. A start that the clocks
   skip is put forward with them, one that comes twice is the first, and the note mentions both.
 - An end that's before the start is on the next day, even `0:00`, so `11:00-0:00` is refused as too long.
 - A service with no typed end overlaps another only if it starts with it or during it.
-- In a `cancel` or `change` line, a date can be counted from one that has its year, as in
-  `Sunday after 1 Mar 2027`. Its `in` can be a single day, but not a season's name or a list.
+- In a `cancel`, `change` or `transfer` line, a date can be counted from one that has its year, as in
+  `Sunday after 1 Mar 2027`. An `in` can be a single day, but not a season's name or a list.
 - Such a line is malformed, whichever year is asked for, if its `to` is in another year than its `on`, or
-  its `usually` has an end.
+  its `usually` has an end. So is a `transfer` whose `to` is its `on`.
 - A service that a `change` leaves as it was is still counted and listed as changed, but readers get no
   `Changed from`. For that, `16:00` is the same as `16:00-17:00`, and a place's capitals don't count.
 - `Changed from` comes after the observance's name and any transfer, and before the notes.
