@@ -89,10 +89,15 @@ not. Go by the calendar with its clashes settled and before any of these lines, 
 service is found on the feast's new day. To choose between two of one name, add `usually` and its start,
 or `id` and its id, which is its name unless you gave it one.
 
+A line can't choose between two services with the same name, start and id, such as a feast's own `Mass` at
+the time of an unranked weekly one. It's refused until you give one of them an `id`, which makes that one a
+new event to subscribers.
+
 A `change` has at least one of a time, `at`, `to` and `note`, and what it doesn't give stays. Its time is
 read like any service's, so `11:00` lasts an hour. `to` needs `on` and a day in the same year, and the
 service is held there whatever that day's observance. A `cancel` can have a `note`, but none of the other
-three. Cancelling an observance's services doesn't bring back one that they replaced.
+three. Cancelling an observance's services doesn't bring back one that they replaced. A service that's
+indented under one of these lines is refused, so type a stand-in unindented, with its own `on`.
 
 Every event keeps its identifier, and readers see this in the calendar and the monthly lists:
 - A cancelled service stays, as `Cancelled: Evensong`. It has `STATUS:CANCELLED`, and the lists strike

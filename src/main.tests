@@ -308,6 +308,7 @@ test "a mistaken cancel or change line is named, and nothing is written" with sc
       14,
     ),
     ("change Evensong | on 26 Dec 2027 | to 1 Jan 2028", 13),
+    ("cancel Evensong | on 7 Mar 2027\n  service Said Prayer | 16:00", 14),
   )
 
   with_tool(() => {

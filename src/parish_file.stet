@@ -13,7 +13,12 @@ pub data LineMistake { line: Int, message: Text }
 pub data Mistakes { lines: List<LineMistake> }
 
 // What an indented line would belong to.
-type Parent = nothing | observance(Size) | unreadable | commented_out(line: Int)
+type Parent =
+  | nothing
+  | observance(Size)
+  | unreadable
+  | commented_out(line: Int)
+  | one_off(kind: Text, line: Int)  // A `cancel` or `change` line.
 
 type Reader { parish: Parish, seasons: Map<Text, Season> = Map(), parent: Parent = :nothing }
 
@@ -101,7 +106,7 @@ fn Reader.add(edit self, line: Line) {
   if line.is_indented() { return @add_own_service(line) }
 
   // If this line has a mistake, the ones under it aren't blamed for having no observance.
-  parent_above = replace(edit @parent, :unreadable)
+  @parent = :unreadable
   fields = line.fields()
   match fields.kind {
     "rank" => @add_rank(fields)
@@ -116,7 +121,7 @@ fn Reader.add(edit self, line: Line) {
 
   @parent = match fields.kind {
     "observance" => :observance(@parish.observances.size - 1)
-    "cancel" | "change" => parent_above  // These may even be among an observance's services.
+    "cancel" | "change" => :one_off(fields.kind, line.number)
     else => :nothing
   }
 }
@@ -182,6 +187,12 @@ fn Reader.add_own_service(edit self, line: Line) {
   if @parent is :commented_out(number) {
     fail mistake(
       "the observance on line {number} is commented out, so comment this out too, or move it"
+    )
+  }
+
+  if @parent is :one_off(kind, number) {
+    fail mistake(
+      "a service can't be indented under the {kind} on line {number}, so move it up to its observance, or unindent it and give it a day, as in | on 7 Mar 2027"
     )
   }
 

@@ -300,19 +300,27 @@ test "a malformed cancel or change line is refused" {
   expect mistakes_in(heading + line).starts_with("2: {opening}")
 }
 
-test "a cancel line can go anywhere, and leaves each indented service where it was" {
-  cancel = "cancel D | on 1 May 2027"
+test "a cancel or change line can go anywhere, but each service that's indented under it is refused" {
+  line = each("cancel D | on 1 May 2027", "change D | on 1 May 2027 | 11:00")
+  (at, refused) = each((0, ""), (1, ""), (2, "5 6"), (3, "6"), (4, ""))
   var lines = [
     "rank A",
     "observance B | on 1 May | rank A",
     "  service C | 9:00",
     "  service D | 10:00",
   ].map(it => copy it)
-  lines.insert(each(0..=4), cancel)
-  expect read(heading + lines.join("\n")).observances[0].services.map(it => it.label.name)
-    == ["C", "D"]
+  lines.insert(at, line)
+  typed = heading + lines.join("\n")
+  expect mistakes_in(typed).lines().map(it => it.cut(':').0).join(" ") == refused
+  if refused.is_empty() {
+    expect read(typed).observances[0].services.map(it => it.label.name) == ["C", "D"]
+  }
+}
 
-  expect mistakes_in("{heading}{cancel}\n  service C | 9:00").starts_with("3: only a service")
-  expect mistakes_in("{heading}# observance B | on 1 May\n{cancel}\n  service C | 9:00")
-    .starts_with("4: the observance on line 2 is commented out")
+test "a stand-in is refused, whatever is above its cancel line or between them" {
+  above = each("rank B", "observance B | on 1 May | rank A", "# observance B | on 1 May")
+  between = each("", "# Instead:")
+  lines = "rank A\n{above}\ncancel D | on 1 May 2027\n{between}\n  service C | 9:00"
+  expect mistakes_in(heading + lines)
+    == "6: a service can't be indented under the cancel on line 4, so move it up to its observance, or unindent it and give it a day, as in | on 7 Mar 2027"
 }
