@@ -8,7 +8,7 @@ import ./clock
 import ./dates { in_words }
 import ./observances { Placement, Placements }
 import ./schedule { Span }
-import ./parish { Amendment, Label, Parish, Times }
+import ./parish { Amendment, Label, Parish, Times, Transfer }
 
 pub data Clash { date: Date, lines: List<Text> }
 
@@ -53,7 +53,8 @@ pub fn changes(events: [Event]) -> List<Text> {
 }
 
 // The observances and unindented services that are due on no day of the year, and aren't moved into
-// it, and the `cancel` and `change` lines that touch none of its events.
+// it, the `cancel` and `change` lines that touch none of its events, and other years' `transfer`
+// lines.
 pub fn not_due(parish: Parish, placements: Placements, events: [Event]) -> List<Label> {
   claim result.map(label => label.line).is_sorted()
   claim every label in result {
@@ -61,7 +62,10 @@ pub fn not_due(parish: Parish, placements: Placements, events: [Event]) -> List<
       or (any it in parish.services {
         it.service.label == label and it.schedule.occurrences(placements.year).is_empty()
       })
-      or any it in parish.amendments { label_of(it) == label and not is_used(it, events) }
+      or (any it in parish.amendments { label_of(it) == label and not is_used(it, events) })
+      or any it in parish.transfers {
+        transfer_label(it) == label and not placements.year.has(it.due)
+      }
   }
 
   claim every it in parish.observances {
@@ -73,21 +77,30 @@ pub fn not_due(parish: Parish, placements: Placements, events: [Event]) -> List<
   }
 
   claim every it in parish.amendments { result.has(label_of(it)) or is_used(it, events) }
+  claim every it in parish.transfers {
+    result.has(transfer_label(it)) or placements.year.has(it.due)
+  }
 
   present = observances_of_year(placements)
   feasts = parish.observances.filter(it => not present.has(it.label))
   services = parish.services.filter(it => it.schedule.occurrences(placements.year).is_empty())
   used = Set.of(events.filter_map(event => event.amended?.by))
   unused = parish.amendments.filter(it => not used.has(it))
+  of_other_years = parish.transfers.filter(it => not placements.year.has(it.due))
   labels = feasts.map(it => it.label)
     + services.map(it => it.service.label)
     + unused.map(it => label_of(it))
+    + of_other_years.map(it => transfer_label(it))
   labels.sorted_by(label => label.line)
 }
 
 fn label_of(amendment: Amendment) -> Label {
   kind = if amendment.cancels() { "cancel" } else { "change" }
   Label { line: amendment.line, name: "{kind} {amendment.name}", id: "" }
+}
+
+fn transfer_label(transfer: Transfer) -> Label {
+  Label { line: transfer.line, name: "transfer {transfer.name}", id: "" }
 }
 
 fn observances_of_year(placements: Placements) -> Set<Label> {

@@ -316,3 +316,20 @@ test "an overlap across the new year goes by last year's final night as changed"
     expect clashes is [clash] and clash.contains("Mass at 00:30 (line 7) overlaps {overlapped}")
   }
 }
+
+test "another year's transfer line isn't due, whether or not it could be carried out" {
+  expect note_for(2027, """
+    transfer st  anne | on 26 Jul 2028 | to 23 Jul 2028
+    observance St Anne | on 26 Jul | rank Festival
+    service Confirmation | on 1 May 2072 | 15:00
+    transfer Nobody | on 26 Jul 2026 | to 25 Jul 2026
+    """)
+    == """
+      St Anne's: 0 clashes in 2027
+
+      Not due in 2027
+      - transfer st anne (line 6)
+      - Confirmation (line 8)
+      - transfer Nobody (line 9)
+      """
+}

@@ -3,7 +3,9 @@ import tzdata
 import unicode
 import zone { Zone }
 import ./fields { Fields }
-import ./parish { Amendment, Change, Label, Observance, Parish, Rank, ScheduledService, Service }
+import ./parish {
+  Amendment, Change, Label, Observance, Parish, Rank, ScheduledService, Service, Transfer,
+}
 import ./phrases { mistake }
 import ./schedule { Days, Schedule, Season, Span }
 
@@ -18,7 +20,7 @@ type Parent =
   | observance(Size)
   | unreadable
   | commented_out(line: Int)
-  | one_off(kind: Text, line: Int)  // A `cancel` or `change` line.
+  | one_off(kind: Text, line: Int)  // A `cancel`, `change` or `transfer` line.
 
 type Reader { parish: Parish, seasons: Map<Text, Season> = Map(), parent: Parent = :nothing }
 
@@ -114,14 +116,16 @@ fn Reader.add(edit self, line: Line) {
     "observance" => @add_observance(line.number, fields)
     "service" => @add_service(line.number, fields)
     "cancel" | "change" => @parish.amendments.push(read_amendment(line.number, fields))
+    "transfer" => @parish.transfers.push(read_transfer(line.number, fields))
     "parish" => fail mistake("a file has only one parish line")
-    else =>
-      fail mistake("a line has to begin with rank, season, observance, service, cancel or change")
+    else => fail mistake(
+      "a line has to begin with rank, season, observance, service, cancel, change or transfer"
+    )
   }
 
   @parent = match fields.kind {
     "observance" => :observance(@parish.observances.size - 1)
-    "cancel" | "change" => :one_off(fields.kind, line.number)
+    "cancel" | "change" | "transfer" => :one_off(fields.kind, line.number)
     else => :nothing
   }
 }
@@ -263,6 +267,18 @@ fn read_change(fields: Fields, days: Span) -> Change {
   }
 
   change
+}
+
+fn read_transfer(line: Int, fields: Fields) -> Transfer {
+  fields.allow_only(["on", "to"])
+  due = phrases.read_day(fields.required("on", "on 26 Jul 2027"))
+  to = phrases.read_day(fields.required("to", "to 25 Jul 2027"))
+  if to == due { fail mistake("\"to\" has to be another day than \"on\"") }
+  if to.year != due.year {
+    fail mistake("an observance can only be transferred to a day in the same year, {due.year}")
+  }
+
+  Transfer { line, name: fields.name, due, to }
 }
 
 fn Reader.read_schedule(self, fields: Fields) -> Schedule {

@@ -128,7 +128,7 @@ test "each mistake is reported with its line" {
     10: it needs either a date, as in | on 25 Dec, or days, as in | every Sunday
     11: "time" is missing, as in | 10:30
     12: no season above is called "Lnet", and "Lnet" isn't a date like 25 Dec, Easter + 49, Sunday after 6 Jan or last Sunday of Oct
-    13: a line has to begin with rank, season, observance, service, cancel or change
+    13: a line has to begin with rank, season, observance, service, cancel, change or transfer
     14: a file has only one parish line
     """
 }
@@ -195,6 +195,7 @@ test "a part that would go unread is refused on every kind of line" {
     "service B | on 1 May | 9:00",
     "cancel B | on 1 May 2027",
     "change B | on 1 May 2027 | 9:00",
+    "transfer B | on 1 May 2027 | to 2 May 2027",
   )
 
   expect mistakes_in("{heading}rank A\n{line}") == ""
@@ -300,8 +301,12 @@ test "a malformed cancel or change line is refused" {
   expect mistakes_in(heading + line).starts_with("2: {opening}")
 }
 
-test "a cancel or change line can go anywhere, but each service that's indented under it is refused" {
-  line = each("cancel D | on 1 May 2027", "change D | on 1 May 2027 | 11:00")
+test "a cancel, change or transfer line can go anywhere, but no service can be indented under it" {
+  line = each(
+    "cancel D | on 1 May 2027",
+    "change D | on 1 May 2027 | 11:00",
+    "transfer B | on 1 May 2027 | to 2 May 2027",
+  )
   (at, refused) = each((0, ""), (1, ""), (2, "5 6"), (3, "6"), (4, ""))
   var lines = [
     "rank A",
@@ -323,4 +328,27 @@ test "a stand-in is refused, whatever is above its cancel line or between them" 
   lines = "rank A\n{above}\ncancel D | on 1 May 2027\n{between}\n  service C | 9:00"
   expect mistakes_in(heading + lines)
     == "6: a service can't be indented under the cancel on line 4, so move it up to its observance, or unindent it and give it a day, as in | on 7 Mar 2027"
+}
+
+test "a transfer line is read" {
+  parish = read(heading + "Transfer St  Anne | to Sunday before 9 Mar 2027 | ON 9 Mar 2027")
+  expect parish.transfers == [Transfer { line: 2, name: "St Anne", due: march(9), to: march(7) }]
+}
+
+test "a malformed transfer line is refused" {
+  (line, opening) = each(
+    ("transfer | on 9 Mar 2027 | to 7 Mar 2027", `"transfer" needs a name`),
+    ("transfer A | to 7 Mar 2027", `"on" is missing`),
+    ("transfer A | on 9 Mar 2027", `"to" is missing`),
+    ("transfer A | on 9 Mar | to 7 Mar 2027", `"9 Mar" isn't one day with its year`),
+    ("transfer A | on 9 Mar 2027 | to Easter", `"Easter" isn't one day with its year`),
+    ("transfer A | in 9 Mar 2027 | to 7 Mar 2027", `"in" doesn't belong`),
+    ("transfer A | on 9 Mar 2027 | to 7 Mar 2027 | 9:00", `"time" doesn't belong`),
+    ("transfer A | on 7 Mar 2027 | to first Sunday after 1 Mar 2027", `"to" has to be another day`),
+    ("transfer A | on 26 Jul 2027 | to 26 Jul 2028", "an observance can only be transferred"),
+    ("transfer A | on 1 Jan 2027 | to 1 Jan 2027 - 1", "an observance can only be transferred"),
+    ("  transfer A | on 9 Mar 2027 | to 7 Mar 2027", "only a service can be indented"),
+  )
+
+  expect mistakes_in(heading + line).starts_with("2: {opening}")
 }
