@@ -221,20 +221,11 @@ fn lost_day(parish: Parish, placements: Placements, loser: Placement) -> Clash {
     "is not kept, since its rank doesn't move"
   }
 
-  winner = holder_of(placements, loser.due.date)
-  reason = if winner.observance.rank < loser.observance.rank {
-    "it ranks higher"
+  var lines: List<Text> = ["{describe(parish, loser)} {fate}."]
+  if loser.asked_by is some(transfer) {
+    lines.push("Line {transfer.line} asks for it.")
   } else {
-    "it has the same rank and an earlier line"
-  }
-
-  var lines: List<Text> = [
-    "{describe(parish, loser)} {fate}.",
-    "The day goes to {describe_holder(parish, winner)}, because {reason}.",
-  ]
-
-  if loser.kept_on is some(date) {
-    lines.append(days_passed(parish, placements, loser.due.date, date))
+    lines.append(why_lost(parish, placements, loser))
   }
 
   for service in loser.observance.services {
@@ -243,6 +234,22 @@ fn lost_day(parish: Parish, placements: Placements, loser: Placement) -> Clash {
   }
 
   Clash { date: loser.due.date, lines }
+}
+
+fn why_lost(parish: Parish, placements: Placements, loser: Placement) -> List<Text> {
+  winner = holder_of(placements, loser.due.date)
+  reason = if winner.observance.rank < loser.observance.rank {
+    "it ranks higher"
+  } else {
+    "it has the same rank and an earlier line"
+  }
+
+  var lines: List<Text> = ["The day goes to {describe_holder(parish, winner)}, because {reason}."]
+  if loser.kept_on is some(date) {
+    lines.append(days_passed(parish, placements, loser.due.date, date))
+  }
+
+  lines
 }
 
 // Says who has the days between, with one line for each run of days that one observance has.

@@ -333,3 +333,27 @@ test "another year's transfer line isn't due, whether or not it could be carried
       - transfer Nobody (line 9)
       """
 }
+
+test "a transfer line is one clash under its old day, and what it displaces is explained" {
+  expect note_for(2027, """
+    transfer St Anne | on 26 Jul 2027 | to 25 Jul 2027
+    observance St Anne | on 26 Jul | rank Principal
+      service Patronal Eucharist | 10:30-12:00
+    observance St James | on 25 Jul | rank Festival
+    service Mass | every Sunday | 10:30 | rank Sunday
+    """)
+    == """
+      St Anne's: 3 clashes in 2027
+
+      Sunday 25 July 2027
+      - St James (Festival, line 9) is transferred to Monday 26 July 2027.
+        The day goes to St Anne (Principal, line 7), transferred from 26 July, because it ranks higher.
+      - Mass at 10:30 (Sunday, line 10) is not held.
+        It's replaced by the services of St Anne (Principal, line 7), transferred from 26 July, because that ranks higher.
+
+      Monday 26 July 2027
+      - St Anne (Principal, line 7) is transferred to Sunday 25 July 2027.
+        Line 6 asks for it.
+        Its Patronal Eucharist at 10:30–12:00 moves with it.
+      """
+}

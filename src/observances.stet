@@ -1,19 +1,27 @@
 // Puts a parish's observances on the days of a year.
 import time { Date }
 import ./dates
-import ./parish { Label, Observance, Parish }
+import ./parish { Label, Observance, Parish, Transfer }
+import ./parish_file { LineMistake, Mistakes }
 import ./precedence { Bid }
 import ./schedule { Occurrence, Span }
+import ./transfers
 
 // One occurrence of an observance, and the day that it got.
-pub data Placement { observance: read Observance, due: Occurrence, kept_on: Date? }
+pub data Placement {
+  observance: read Observance,
+  due: Occurrence,
+  kept_on: Date?,
+  asked_by: Frozen<Transfer>? = none,  // The line that chose its day, if one did.
+}
 
 pub fn Placement.is_transferred(self) -> Bool { @kept_on is some(day) and day != @due.date }
 
 pub type Placements {
   pub readonly year: Span,
-  pub readonly period: Span,          // The year, with the one before and the one after.
-  pub readonly all: List<Placement>,  // In order of the day that they're due, and then of line.
+  pub readonly period: Span,  // The year, with the one before and the one after.
+  // By the day that they're due and their line, and last those with a `transfer`, by its line.
+  pub readonly all: List<Placement>,
   holders: List<Size?>,
 }
   claim @year.first <= @year.last
@@ -33,10 +41,13 @@ pub type Placements {
     }
   }
 
-  // A transferred observance never takes a day on which one of equal or higher rank is due.
+  // A transferred observance never takes a day on which one of equal or higher rank is due, unless
+  // a line transfers that one away.
   claim every moved in @all {
     every other in @all {
-      if moved.kept_on == other.due.date and other.due.date != moved.due.date {
+      if moved.kept_on == other.due.date
+          and other.due.date != moved.due.date
+          and other.asked_by is none {
         other.observance.rank > moved.observance.rank
       }
     }
@@ -45,32 +56,44 @@ pub type Placements {
 // The years on both sides are settled too, so that a transfer across the new year shows up in
 // exactly one year's calendar, unless `too_full` refuses one of the two years.
 pub fn place(parish: Parish, year: dates.Year) -> Placements {
-  claim result.year == schedule.whole_years(year, year)
-  claim result.period == schedule.whole_years(year - 1, year + 1)
+  claim if succeeds { result.year == schedule.whole_years(year, year) }
+  claim if succeeds { result.period == schedule.whole_years(year - 1, year + 1) }
 
   // Every day that a typed line is due takes part, and no other.
-  claim every observance in parish.observances {
-    every due in observance.schedule.occurrences(result.period) {
-      any placement in result.all { placement.observance == observance and placement.due == due }
+  claim if succeeds {
+    every observance in parish.observances {
+      every due in observance.schedule.occurrences(result.period) {
+        any placement in result.all { placement.observance == observance and placement.due == due }
+      }
     }
   }
 
-  claim every placement in result.all {
-    parish.observances.has(placement.observance)
-      and placement.observance.schedule.occurrences(result.period).has(placement.due)
-  }
-
-  // One only leaves its day if its rank moves, and never for an earlier day.
-  claim every placement in result.all {
-    if placement.kept_on is some(date) and date != placement.due.date {
-      rank_moves(parish, placement) and date > placement.due.date
+  claim if succeeds {
+    every placement in result.all {
+      parish.observances.has(placement.observance)
+        and placement.observance.schedule.occurrences(result.period).has(placement.due)
     }
   }
 
-  claim every placement in result.all { has_day_or_lost_fairly(result, placement) }
-  claim every placement in result.all {
-    if rank_moves(parish, placement) { passes_no_free_day(result, placement) }
+  claim if succeeds {
+    every placement in result.all {
+      if placement.asked_by is none { goes_by_rank(parish, result, placement) }
+    }
   }
+
+  lines = parish.transfers.filter(it => it.due.year == year)
+  placements = place_with(parish, year, lines)
+  mistakes = lines.filter_map(it => {
+    some(LineMistake { line: it.line, message: try transfers.objection(it, placements) })
+  })
+
+  if not mistakes.is_empty() { fail Mistakes { lines: mistakes } }
+  placements
+}
+
+// An observance gets no day if its line asks for one that it can't have.
+fn place_with(parish: Parish, year: dates.Year, lines: [Transfer]) -> Placements {
+  from parish
 
   period = schedule.whole_years(year - 1, year + 1)
   var all = List<Placement>()
@@ -81,19 +104,28 @@ pub fn place(parish: Parish, year: dates.Year) -> Placements {
   }
 
   all.sort_by_int(placement => placement.due.date.day_number())
-  bids = all.map(placement => Bid {
-    due: time.days_between(period.first, placement.due.date),
-    rank: placement.observance.rank,
-    moves: parish.ranks[placement.observance.rank].moves,
-  })
-
+  transfers.attach(lines, edit all)
+  all.sort_by_int(placement => placement.asked_by?.line else 0)
+  bids = all.map(placement => bid_of(parish, period, placement))
   day_count = time.days_between(period.first, period.last) + 1
-  settlement = precedence.settle(bids, parish.ranks.size, day_count)
+  settlement = precedence.settle(bids, 2 * parish.ranks.size, day_count)
   for i, day in settlement.days {
     all[i].kept_on = day.map(offset => dates.plus_days(period.first, offset))
   }
 
   Placements { year: schedule.whole_years(year, year), period, all, holders: settlement.holders }
+}
+
+// One with a `transfer` line bids for its new day alone, and half a rank lower. So it can take the
+// day of a lower rank, but never of an equal, even one that a clash has moved there.
+fn bid_of(parish: Parish, period: Span, placement: Placement) -> Bid {
+  rank = placement.observance.rank
+  if placement.asked_by is some(line) {
+    return Bid { due: time.days_between(period.first, line.to), rank: 2 * rank + 1, moves: false }
+  }
+
+  due = time.days_between(period.first, placement.due.date)
+  Bid { due, rank: 2 * rank, moves: parish.ranks[rank].moves }
 }
 
 // The observance that's kept on a day of the period.
@@ -123,7 +155,7 @@ pub fn too_full(parish: Parish, placements: Placements) -> Label? {
 
   year = placements.year
   delayed = placements.all.filter(it => {
-    parish.ranks[it.observance.rank].moves and it.kept_on != it.due.date
+    parish.ranks[it.observance.rank].moves and it.asked_by is none and it.kept_on != it.due.date
   })
 
   for date in year.first.through(year.last) {
@@ -145,9 +177,10 @@ pub spec fn is_never_clear(parish: Parish, placements: Placements) -> Bool {
   }
 }
 
-// One is waiting when the day that it lost ends, but not when its new day ends.
+// One is waiting when the day that it lost ends, but not when its new day ends. One that a
+// `transfer` line moves has lost no day.
 spec fn is_waiting(parish: Parish, placement: Placement, date: Date) -> Bool {
-  rank_moves(parish, placement) and match placement.kept_on {
+  rank_moves(parish, placement) and placement.asked_by is none and match placement.kept_on {
     some(new_day) => placement.due.date <= date < new_day
     none => placement.due.date <= date
   }
@@ -155,6 +188,17 @@ spec fn is_waiting(parish: Parish, placement: Placement, date: Date) -> Bool {
 
 spec fn rank_moves(parish: Parish, placement: Placement) -> Bool {
   parish.ranks.get(placement.observance.rank) is some(rank) and rank.moves
+}
+
+// It only leaves its day if it loses it and its rank moves, and then for the very next free day.
+spec fn goes_by_rank(parish: Parish, placements: Placements, placement: Placement) -> Bool {
+  has_day_or_lost_fairly(placements, placement)
+    and (if placement.kept_on is some(date) and date != placement.due.date {
+      rank_moves(parish, placement) and date > placement.due.date
+    } else {
+      true
+    })
+    and (not rank_moves(parish, placement) or passes_no_free_day(placements, placement))
 }
 
 // Its own day goes to a higher rank, or to one of its own rank that's due on it, such as itself.

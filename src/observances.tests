@@ -47,6 +47,40 @@ test "a transfer across the new year is in one year only" {
   expect kept(2029, lines) == "1/1 Naming, 1/2 Sylvester, 12/30 Holy Family, 12/31 Sylvester"
 }
 
+test "a transfer line moves any rank, either way, and the old day goes on as if it weren't due" {
+  lines = """
+    observance Anne | on 26 Jul | rank Festival
+    observance Joachim | on 26 Jul | rank Memorial
+    observance Nicholas | on 6 Dec | rank Memorial
+    transfer ANNE | on 26 Jul 2027 | to 28 Jul 2027
+    transfer Nicholas | on 6 Dec 2027 | to 4 Dec 2027
+    """
+
+  expect kept(2027, lines) == "7/26 Joachim, 7/28 Anne, 12/4 Nicholas"
+  expect kept(2028, lines) == "7/26 Anne, 12/6 Nicholas"
+}
+
+test "a transfer line can have a day that another frees, so two observances can swap" {
+  lines = """
+    observance A | on 1 May | rank {each("Principal", "Festival", "Memorial")}
+    observance B | on 8 May | rank Festival
+    transfer A | on 1 May 2027 | to 8 May 2027
+    transfer B | on 8 May 2027 | to 1 May 2027
+    """
+
+  expect kept(2027, lines) == "5/1 B, 5/8 A"
+}
+
+test "a transfer line moves just one day of an every line, and a lower rank that waits passes it" {
+  lines = """
+    observance Great | every day | in 1 May to 3 May | rank Principal
+    observance Saint | on 3 May | rank Festival
+    transfer Great | on 1 May 2027 | to 4 May 2027
+    """
+
+  expect kept(2027, lines) == "5/2 Great, 5/3 Great, 5/4 Great, 5/5 Saint"
+}
+
 // The later run doesn't see what has been waiting since 2026, so it may differ before that day.
 test "two years' runs agree on every day after one that's empty" (drawn: model.Parish) {
   parish = parish_file.read(drawn.typed())
@@ -73,6 +107,18 @@ test "an observance waits from the end of the day that it lost until its new day
 
   shorter = all_2027.replace("31 Dec", "30 Dec")
   expect too_full_line(2027, "{shorter}\nobservance A | on 1 Jan 2027 | rank Festival") is none
+}
+
+test "an observance that a transfer line moves is never waiting" {
+  lines = """
+    {all_2027.replace("31 Dec", "30 Dec")}
+    observance A | on 1 Jan 2027 | rank Festival
+    observance B | on 31 Dec 2027 | rank Festival
+    """
+
+  expect too_full_line(2027, lines) == 7
+  asked = lines.replace("1 Jan 2027 | rank Festival", "1 Jan 2027 | rank Principal")
+  expect too_full_line(2027, "{asked}\ntransfer A | on 1 Jan 2027 | to 31 Dec 2027") is none
 }
 
 test "a year is too full though no one observance waits throughout, and the earliest line is named" {

@@ -1,0 +1,69 @@
+// Finds the observance that a `transfer` line names, and says why a line can't be carried out.
+import unicode
+import ./dates { in_words }
+import ./observances { Placement, Placements }
+import ./parish { Transfer }
+
+// Gives each line to the observance that it names, unless it names two or an earlier line has it.
+pub fn attach(lines: [Transfer], edit all: List<Placement>) {
+  for line in lines {
+    if named_by(line, all) is [at] and all[at].asked_by is none {
+      all[at].asked_by = Frozen.of(line)
+    }
+  }
+}
+
+// Why a line that was given to `attach` wasn't carried out, if it wasn't.
+pub fn objection(line: Transfer, placements: Placements) -> Text? {
+  named = match named_by(line, placements.all) {
+    [] => return matches_none(line)
+    [at] => placements.all[at]
+    [one, other, ..] => return matches_two(placements.all[one], placements.all[other])
+  }
+
+  if named.asked_by is some(earlier) and earlier.value != line { return is_taken(named, earlier) }
+  if named.kept_on == line.to { return none }
+  holder = placements.holder(line.to) else panic("a day is only lost if an observance has it")
+  would_displace(line, holder)
+}
+
+// Returns positions in `all`.
+fn named_by(line: Transfer, all: [Placement]) -> List<Size> {
+  name = unicode.name_key(line.name)
+  var named = List<Size>()
+  for at, it in all {
+    if it.due.date == line.due and unicode.name_key(it.observance.label.name) == name {
+      named.push(at)
+    }
+  }
+
+  named
+}
+
+fn matches_none(line: Transfer) -> Text {
+  "no observance called \"{line.name}\" is due on {in_words(line.due)}, before any clash"
+}
+
+fn matches_two(one: Placement, other: Placement) -> Text {
+  "it matches both {describe(one)} and {describe(other)} on {in_words(one.due.date)}, so rename one, and keep its old name as its id"
+}
+
+fn is_taken(named: Placement, earlier: Transfer) -> Text {
+  "{describe(named)} on {in_words(earlier.due)} is already transferred by line {earlier.line}"
+}
+
+fn would_displace(line: Transfer, holder: Placement) -> Text {
+  cause = if holder.asked_by is some(other) {
+    ", which line {other.line} transfers there"
+  } else if holder.is_transferred() {
+    ", which a clash transfers there from {in_words(holder.due.date)}"
+  } else {
+    ""
+  }
+
+  "{in_words(line.to)} is taken by {describe(holder)}{cause}, and a transfer never displaces an equal or a higher rank"
+}
+
+fn describe(placement: Placement) -> Text {
+  "\"{placement.observance.label.name}\" (line {placement.observance.label.line})"
+}
