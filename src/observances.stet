@@ -2,7 +2,6 @@
 import time { Date }
 import ./dates
 import ./parish { Label, Observance, Parish, Transfer }
-import ./parish_file { LineMistake, Mistakes }
 import ./precedence { Bid }
 import ./schedule { Occurrence, Span }
 import ./transfers
@@ -81,14 +80,19 @@ pub fn place(parish: Parish, year: dates.Year) -> Placements {
     }
   }
 
-  lines = parish.transfers.filter(it => it.due.year == year)
-  placements = place_with(parish, year, lines)
-  mistakes = lines.filter_map(it => {
-    some(LineMistake { line: it.line, message: try transfers.objection(it, placements) })
-  })
+  // Another year's line that can't be carried out is left out. Its observance then wants its old
+  // day again, which may be what another line asks for, so the rest are tried afresh.
+  var lines = parish.transfers.filter(it => year - 1 <= it.due.year <= year + 1)
+  loop {
+    placements = place_with(parish, year, lines)
+    left = lines.filter(it => it.due.year == year or transfers.objection(it, placements) is none)
+    if left.size == lines.size {
+      transfers.check(lines, placements)
+      return placements
+    }
 
-  if not mistakes.is_empty() { fail Mistakes { lines: mistakes } }
-  placements
+    lines = left
+  }
 }
 
 // An observance gets no day if its line asks for one that it can't have.

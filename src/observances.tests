@@ -81,6 +81,35 @@ test "a transfer line moves just one day of an every line, and a lower rank that
   expect kept(2027, lines) == "5/2 Great, 5/3 Great, 5/4 Great, 5/5 Saint"
 }
 
+test "the transfer lines of both years count for a transfer across their new year" {
+  lines = """
+    observance Patron | on 26 Jul 2027 | rank Principal
+    observance Sylvester | on 31 Dec 2027 | rank Festival
+    observance Naming | on 1 Jan 2028 | rank Festival
+    transfer Patron | on 26 Jul 2027 | to 31 Dec 2027
+    transfer Naming | on 1 Jan 2028 | to 2 Jan 2028
+    """
+
+  expect kept(2028, lines) == "1/1 Sylvester, 1/2 Naming"
+  parish = parish_with(lines)
+  new_year = Date { year: 2028, month: 1, day: 1 }
+  expect place(parish, 2027).holder(new_year)?.observance.label.name == "Sylvester"
+}
+
+test "another year's line that can't be carried out is passed over, and so is one that relied on it" {
+  lines = """
+    observance Great | on 1 May 2027 | rank Principal
+    observance A | on 30 Dec 2027 | rank Festival
+    observance B | on 31 Dec 2027 | rank Festival
+    observance C | on 31 Dec 2027 | rank Festival
+    transfer C | on 31 Dec 2027 | to 30 Dec 2027
+    transfer Nobody | on 1 Jun 2027 | to 2 Jun 2027
+    """
+
+  expect kept(2028, "{lines}\ntransfer A | on 30 Dec 2027 | to 2 May 2027") == ""
+  expect kept(2028, "{lines}\ntransfer A | on 30 Dec 2027 | to 1 May 2027") == "1/1 C"
+}
+
 // The later run doesn't see what has been waiting since 2026, so it may differ before that day.
 test "two years' runs agree on every day after one that's empty" (drawn: model.Parish) {
   parish = parish_file.read(drawn.typed())

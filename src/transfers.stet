@@ -3,6 +3,7 @@ import unicode
 import ./dates { in_words }
 import ./observances { Placement, Placements }
 import ./parish { Transfer }
+import ./parish_file { LineMistake, Mistakes }
 
 // Gives each line to the observance that it names, unless it names two or an earlier line has it.
 pub fn attach(lines: [Transfer], edit all: List<Placement>) {
@@ -13,7 +14,18 @@ pub fn attach(lines: [Transfer], edit all: List<Placement>) {
   }
 }
 
-// Why a line that was given to `attach` wasn't carried out, if it wasn't.
+pub fn check(lines: [Transfer], placements: Placements) {
+  var mistakes = List<LineMistake>()
+  for line in lines {
+    if objection(line, placements) is some(message) {
+      mistakes.push(LineMistake { line: line.line, message })
+    }
+  }
+
+  if not mistakes.is_empty() { fail Mistakes { lines: mistakes } }
+}
+
+// Why a line that `attach` was given isn't carried out, if it isn't.
 pub fn objection(line: Transfer, placements: Placements) -> Text? {
   named = match named_by(line, placements.all) {
     [] => return matches_none(line)

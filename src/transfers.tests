@@ -84,3 +84,17 @@ test "another year's mistakes aren't this one's" {
   expect mistakes_in(lines).size == 3
   expect mistakes_in(lines, each(1583, 2026, 2028, 9990)).is_empty()
 }
+
+test "a line is refused for a day that goes to an equal from last year, by last year's lines" {
+  lines = """
+    observance Great | on 31 Dec | rank Principal
+    observance Saint | on 31 Dec | rank Festival
+    observance Patron | on 26 Jul | rank Festival
+    transfer Patron | on 26 Jul 2027 | to 1 Jan 2027
+    transfer Saint | on 31 Dec 2026 | to 30 Dec 2026
+    """
+
+  expect mistakes_in(lines).is_empty()
+  expect mistakes_in("{lines}\nobservance Eve | on 30 Dec | rank Principal") is [mistake]
+    and mistake.starts_with(`9: Friday 1 January 2027 is taken by "Saint" (line 7)`)
+}
