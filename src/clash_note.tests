@@ -149,6 +149,16 @@ test "last year's final night has the services that its observance left it" {
   expect note.contains("Mass at 00:00 (line 10) overlaps Vigil at 23:00–00:30 (line 8)")
 }
 
+test "last year's final night has the services that a transfer line put there" {
+  note = note_for(2028, """
+    observance Saint | on 1 Jun | rank Festival
+      service Vigil | 23:00-00:30
+    service Mass | on 1 Jan | 0:00
+    transfer Saint | on 1 Jun 2027 | to 31 Dec 2027
+    """)
+  expect note.contains("Mass at 00:00 (line 8) overlaps Vigil at 23:00–00:30 (line 7)")
+}
+
 // Services are drawn for the four days from 30 December 2027, in hours from that day's start.
 type StartHour = Int where 0 <= it < 4 * 24
 type Hours = Int where 1 <= it <= 23

@@ -319,6 +319,90 @@ test "a mistaken cancel or change line is named, and nothing is written" with sc
   })
 }
 
+// With these two, a test's own lines begin at 15.
+const patron = """
+  observance St Anne | on 26 Jul | rank Feast
+    service Patronal Eucharist | 10:30-12:00
+  """
+
+const to_sunday = "transfer St Anne | on 26 Jul 2027 | to 25 Jul 2027"
+
+test "the command counts a transfer line as a clash, and in another year as not due"
+    with scenarios {
+  with_tool(() => {
+    expect run_with("{patron}\n{to_sunday}") == CommandResult {
+      stdout: "Wrote 2027.ics with 166 events, and 12 monthly lists.\n2027-clashes.txt explains 4 clashes.\n",
+    }
+
+    expect lines_starting("", "out/2027-clashes.txt").last_items(4).join("\n") == """
+      Monday 26 July 2027
+      - St Anne (Feast, line 13) is transferred to Sunday 25 July 2027.
+        Line 15 asks for it.
+        Its Patronal Eucharist at 10:30–12:00 moves with it.
+      """
+
+    expect run_with("{patron}\n{to_sunday}", 2028) == CommandResult {
+      stdout: """
+        Wrote 2028.ics with 170 events, and 12 monthly lists.
+        2028-clashes.txt explains 1 clash.
+        2028-clashes.txt also lists 1 line that isn't due.
+
+        """,
+    }
+
+    expect lines_starting("- transfer", "out/2028-clashes.txt") == ["- transfer St Anne (line 15)"]
+  })
+}
+
+test "a transfer line overrides a clash's, and moves a rank that doesn't move" with scenarios {
+  with_tool(() => {
+    expect run_with("""
+      {patron}
+      transfer the  annunciation | on 25 Mar 2027 | to 5 Apr 2027
+      change Sung Eucharist | on 5 Apr 2027 | 19:00
+      """)
+      == CommandResult {
+        stdout: """
+          Wrote 2027.ics with 167 events, and 12 monthly lists.
+          2027-clashes.txt explains 2 clashes.
+          Services: 0 cancelled, 1 changed.
+
+          """,
+      }
+
+    expect run_with("""
+      {patron}
+      rank Memorial
+      observance St Joachim | on 26 Jul | rank Memorial
+      observance St Nicholas | on 6 Dec | rank Memorial
+      transfer St Anne | on 26 Jul 2027 | to 28 Jul 2027
+      transfer St Nicholas | on 6 Dec 2027 | to 4 Dec 2027
+      """)
+      == CommandResult {
+        stdout: "Wrote 2027.ics with 169 events, and 12 monthly lists.\n2027-clashes.txt explains 4 clashes.\n",
+      }
+  })
+}
+
+test "a mistaken transfer line is named, and nothing is written" with scenarios {
+  (lines, year, named) = each(
+    ("transfer The Annunciation | on 29 Mar 2027 | to 5 Apr 2027", 2027, 15),
+    ("{to_sunday}\ntransfer St Anne | on 26 Jul 2027 | to 1 Aug 2027", 2027, 16),
+    ("transfer St Anne | on 26 Jul 2027 | to 2 Jan 2028", 2028, 15),
+    ("transfer St Anne | on 26 Jul 2027 | to 28 Mar 2027", 2027, 15),
+    ("{to_sunday}\ncancel Patronal Eucharist | on 26 Jul 2027", 2027, 16),
+    ("{to_sunday}\n  service Said Prayer | 16:00", 2027, 16),
+    ("cancel Evensong | on 7 Mar 2027\n  service Said Prayer | 16:00", 2027, 16),
+  )
+
+  with_tool(() => {
+    refused = run_with("{patron}\n{lines}", year)
+    expect refused.exit_code == 1 and refused.stdout == ""
+    expect refused.stderr.starts_with("parish-year: line {named}: ")
+    expect read_file("out/{year}.ics") is none
+  })
+}
+
 test "the parish's own file is never overwritten" with scenarios {
   with_tool(() => {
     write_file("out/2028.ics", typed)

@@ -70,6 +70,21 @@ test "an observance on an every line keeps its identifiers when it's transferred
   expect after.map(it => it.id) == before.map(it => it.id)
 }
 
+test "readers are told of a transfer line's move, and the events keep their identifiers" {
+  lines = "observance Anne | on 26 Jul | rank Memorial\n  service Mass | 9:00"
+  typed = "{lines}\ntransfer Anne | on 26 Jul 2028 | to 23 Jul 2028"
+  after = entries_for(typed)
+  expect after.map(it => it.id) == entries_for(lines).map(it => it.id)
+  expect after.map(it => "{it.start} {it.description else ""}") == [
+    "20280723 Transferred from Wednesday 26 July 2028",
+    "20280723T080000Z Anne\nTransferred from Wednesday 26 July 2028",
+  ]
+
+  made = make("{samples.heading}\n{typed}", 2028, Moment.epoch())
+  expect read_page(contents_of(made, "2028-07.html"))
+    == ["2028-07-23 Anne Transferred from 26 July", "2028-07-23 09:00 Mass"]
+}
+
 const choral = "service Evensong | on 7 May | 16:00 | at Church | note Choral"
 
 test "a cancelled event stays in the calendar, and says that it's off" {
