@@ -50,7 +50,20 @@ pub data Observance { label: Label, days: Days, rank: Rank, is_listed: Bool, ser
 pub data Scheduled { service: Service, days: Days, rank: Rank? }
 pub type Observances = List<Observance> where it.size <= 10
 pub type Services = List<Scheduled> where it.size <= 3
-pub data Parish { name: Words, place: Words?, observances: Observances, services: Services }
+
+// It picks one of the observances, and two of the year's `busy_days`. If the observance is due on
+// any of those, `on` picks from just them.
+pub data Transfer { observance: u8, year: NearYear, on: u8, to: u8 }
+pub type NearYear = Int where 2026 <= it <= 2029
+pub type Transfers = List<Transfer> where it.size <= 6
+
+pub data Parish {
+  name: Words,
+  place: Words?,
+  observances: Observances,
+  services: Services,
+  transfers: Transfers,
+}
 
 const weekdays = ["Monday", "Tuesday", "Wednesday", "Thursday", "Friday", "Saturday", "Sunday"]
 
@@ -91,7 +104,42 @@ pub fn Parish.typed(self) -> Text {
     lines.push("{it.service.typed("S{i}")} | {it.days.typed()}{part("rank", it.rank?.name)}")
   }
 
+  for it in @requests() {
+    (on, to) = (typed_day(it.due.date), typed_day(it.to))
+    lines.push("transfer {@name_of(it.due.index).upper_ascii()} | on {on} | to {to}")
+  }
+
   lines.join("\n")
+}
+
+fn typed_day(date: Date) -> Text { "{day_and_month(date)} {date.year}" }
+
+fn Parish.name_of(self, index: Size) -> Text { @observances[index].label.title("F{index}") }
+
+// A `transfer` line, as it's typed.
+data Request { line: Int, due: Due, to: Date }
+
+fn busy_days(year: Int) -> List<Date> {
+  date_of(year, 1, 1).through(date_of(year, 12, 31)).filter(date => {
+    is_in(:christmas, date) or (date.month == 3 and date.day >= 25) or is_in(:pasch, date)
+  })
+}
+
+fn pick(dates: [Date], drawn: u8) -> Date { dates[Int(drawn) % dates.size] }
+
+fn Parish.requests(self) -> List<Request> {
+  var requests = List<Request>()
+  if @observances.is_empty() { return requests }
+  for i, it in @transfers {
+    index = Int(it.observance) % @observances.size
+    busy = busy_days(it.year)
+    due = busy.filter(date => @observances[index].days.has(date))
+    date = pick(if due.is_empty() { busy } else { due }, it.on)
+    to = pick(busy.filter(other => other != date), it.to)
+    requests.push(Request { line: @service_line(@services.size + i), due: Due { index, date }, to })
+  }
+
+  requests
 }
 
 fn part(word: Str, value: Str?) -> Text {
@@ -193,16 +241,49 @@ fn Parish.due_on(self, date: Date) -> List<Due> {
   due
 }
 
-// `left_waiting` has the earliest line that's waiting as a day ends, if any is.
-data Walk { holders: Map<Date, Due> = Map(), left_waiting: Map<Date, Int> = Map() }
+// `left_waiting` has the earliest line that's waiting as a day ends, if any is. `asked` has the
+// `transfer` lines that count.
+data Walk {
+  asked: Map<Due, Request>,
+  holders: Map<Date, Due> = Map(),
+  left_waiting: Map<Date, Int> = Map(),
+}
 
-// Walks through three years, and gives each day to the best of those who are due or still waiting.
+fn Walk.is_carried_out(self, request: Request) -> Bool {
+  @asked.get(request.due) == request and @holders.get(request.to) == request.due
+}
+
+// Passes over other years' lines that can't be carried out, one at a time.
 fn Parish.walk(self, year: Year) -> Walk {
-  var walk = Walk {}, waiting = List<Due>()
+  var asked = Map<Due, Request>()
+  for it in @requests() {
+    is_due = @observances[it.due.index].days.has(it.due.date)
+    if is_due and (it.to.year - year).abs() <= 1 and not asked.has(it.due) { asked[it.due] = it }
+  }
+
+  loop {
+    walk = @walk_with(asked, year)
+    failed = asked.values().first_where(it => it.to.year != year and not walk.is_carried_out(it))
+    asked.retain((_, it) => it != failed)
+    if failed is none { return walk }
+  }
+}
+
+// Walks through three years, and gives each day to the best of those who are due or still waiting,
+// unless a line asks for it for a higher rank.
+fn Parish.walk_with(self, asked: Map<Due, Request>, year: Year) -> Walk {
+  var walk = Walk { asked }, waiting = List<Due>()
+  requests = asked.values().sorted_by(it => (@rank_of(it.due), it.line))
   for date in date_of(year - 1, 1, 1).through(date_of(year + 1, 12, 31)) {
-    waiting.append(@due_on(date))
-    best = waiting.find_min_by(it => (Int(@observances[it.index].rank), it.date != date))
-    if best is some(at) { walk.holders[date] = waiting.remove(at) }
+    waiting.append(@due_on(date).filter(it => not asked.has(it)))
+    best = waiting.find_min_by(it => (@rank_of(it), it.date != date))
+    if requests.first_where(it => it.to == date) is some(request)
+        and waiting.all(it => @rank_of(it) > @rank_of(request.due)) {
+      walk.holders[date] = request.due
+    } else if best is some(at) {
+      walk.holders[date] = waiting.remove(at)
+    }
+
     waiting.retain(it => @observances[it.index].rank.moves)
     if waiting.min_by(it => it.index) is some(first) {
       walk.left_waiting[date] = observance_line(first.index)
@@ -210,6 +291,25 @@ fn Parish.walk(self, year: Year) -> Walk {
   }
 
   walk
+}
+
+fn Parish.rank_of(self, due: Due) -> Int { Int(@observances[due.index].rank) }
+
+pub fn Parish.refused_transfers(self, year: Year) -> List<Int> {
+  own = @requests().filter(it => it.to.year == year)
+  if own.is_empty() { return [] }
+  walk = @walk(year)
+  own.filter(it => not walk.is_carried_out(it)).map(it => it.line)
+}
+
+// As its keeper might mend it, until neither year has a `transfer` line that's refused.
+pub fn Parish.mended(self) -> Parish {
+  var parish = copy self
+  while (parish.refused_transfers(2027) + parish.refused_transfers(2028)).last() is some(line) {
+    _ = parish.transfers.remove(line - @service_line(@services.size))
+  }
+
+  parish
 }
 
 // The line that's named, if the year is refused as too full for its transfers.
@@ -236,11 +336,9 @@ pub data Listed { hour: Int, entry: Entry, item: Text }
 pub data Published { events: List<Listed> = [], explained: List<Text> = [], not_due: List<Text> }
 
 pub fn Parish.published(self, year: Year) -> Published {
-  holders = @walk(year).holders
-  var published = Published {
-    explained: @lost_days(holders, year),
-    not_due: @not_due(holders, year),
-  }
+  walk = @walk(year)
+  holders = walk.holders
+  var published = Published { explained: @lost_days(walk, year), not_due: @not_due(holders, year) }
 
   for date in date_of(year, 1, 1).through(date_of(year, 12, 31)) {
     holder = holders.get(date)
@@ -272,8 +370,8 @@ fn Parish.describe(self, due: Due) -> Text {
   "{it.label.title("F{due.index}")} ({it.rank.name}, line {observance_line(due.index)})"
 }
 
-fn Parish.lost_days(self, holders: Map<Date, Due>, year: Year) -> List<Text> {
-  kept_on = Map.of_pairs(holders.map((date, due) => (due, date)))
+fn Parish.lost_days(self, walk: Walk, year: Year) -> List<Text> {
+  kept_on = Map.of_pairs(walk.holders.map((date, due) => (due, date)))
   var explained = List<Text>()
   for date in date_of(year - 1, 1, 1).through(date_of(year, 12, 31)) {
     for due in @due_on(date) {
@@ -287,8 +385,13 @@ fn Parish.lost_days(self, holders: Map<Date, Due>, year: Year) -> List<Text> {
         "is not kept, since its rank doesn't move"
       }
 
-      winner = @describe(holders.get(date) else panic("it lost to somebody"))
-      explained.push("{in_words(date)}: {@describe(due)} {fate}. The day goes to {winner}")
+      reason = if walk.asked.get(due) is some(request) {
+        "Line {request.line} asks for it."
+      } else {
+        "The day goes to {@describe(walk.holders.get(date) else panic("it lost to somebody"))}"
+      }
+
+      explained.push("{in_words(date)}: {@describe(due)} {fate}. {reason}")
     }
   }
 
@@ -308,6 +411,11 @@ fn Parish.not_due(self, holders: Map<Date, Due>, year: Year) -> List<Text> {
     if not days.any(date => it.days.has(date)) {
       lines.push("Not due in {year}: {it.service.label.title("S{i}")} (line {@service_line(i)})")
     }
+  }
+
+  for it in @requests().filter(it => it.to.year != year) {
+    name = @name_of(it.due.index).upper_ascii()
+    lines.push("Not due in {year}: transfer {name} (line {it.line})")
   }
 
   lines

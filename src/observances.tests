@@ -112,13 +112,38 @@ test "another year's line that can't be carried out is passed over, and so is on
 
 // The later run doesn't see what has been waiting since 2026, so it may differ before that day.
 test "two years' runs agree on every day after one that's empty" (drawn: model.Parish) {
-  parish = parish_file.read(drawn.typed())
+  parish = parish_file.read(drawn.mended().typed())
   (earlier, later) = (place(parish, 2027), place(parish, 2028))
   days = earlier.year.first.through(later.year.last)
   empty = days.find_where(date => earlier.holder(date) is none) else return
   for date in days[empty..] {
     expect earlier.holder(date)?.observance.label == later.holder(date)?.observance.label
     expect earlier.holder(date)?.due == later.holder(date)?.due
+  }
+}
+
+test "no transfer line delays or drops an observance of equal or higher rank" (
+  drawn: model.Parish,
+  year: model.Year,
+) {
+  set_time_limit(120s)
+  parish = parish_file.read(drawn.mended().typed())
+  after = place(parish, year)
+  days = Map.of(after.all, it => ((it.observance.label.line, it.due.date), it.kept_on))
+  for moved in after.all {
+    line = moved.asked_by else continue
+    if line.due.year != year { continue }
+    without = Parish { ..parish, transfers: parish.transfers.filter(it => it.line != line.line) }
+
+    // Without this line, another may be refused for the day that this one frees.
+    before = place(without, year) catch _ { continue }
+    for it in before.all {
+      is_same = it.observance.label == moved.observance.label and it.due == moved.due
+      if is_same or it.observance.rank > moved.observance.rank { continue }
+      if it.kept_on is some(had) and before.year.has(had) {
+        expect days.get((it.observance.label.line, it.due.date)) is some(some(has)) and has <= had
+      }
+    }
   }
 }
 

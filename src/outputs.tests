@@ -233,7 +233,15 @@ fn refused_lines(typed: Str, year: dates.Year) -> List<Int> {
   []
 }
 
-fn matches_the_model(parish: model.Parish, year: model.Year) {
+// Many drawn files are refused for a `transfer` line, so those are tried as mended too.
+fn matches_the_model(drawn: model.Parish, year: model.Year) {
+  refused = drawn.refused_transfers(year)
+  if refused.is_empty() { return is_published_as_in_the_model(drawn, year) }
+  expect refused_lines(drawn.typed(), year) == refused
+  is_published_as_in_the_model(drawn.mended(), year)
+}
+
+fn is_published_as_in_the_model(parish: model.Parish, year: model.Year) {
   if parish.too_full(year) is some(line) {
     expect refused_lines(parish.typed(), year) == [line]
     return
@@ -275,10 +283,11 @@ test "all that's published for a drawn parish matches the model" (
 }
 
 test "each line shows in the calendar or the note, unless it's unlisted and keeps its day" (
-  parish: model.Parish,
+  drawn: model.Parish,
   year: model.Year,
 ) {
   set_time_limit(120s)
+  parish = drawn.mended()
   made = make(parish.typed(), year, Moment.epoch()) catch _ { return }
 
   // A line's name begins with a tag of its own, such as F2 or S0.
@@ -293,7 +302,13 @@ test "each line shows in the calendar or the note, unless it's unlisted and keep
 }
 
 // A jubilee of the top rank has about all of 2027, and feasts are due around each new year.
-data Crowded { first: model.Offset, last: model.Offset, feasts: YearlyFeasts }
+data Crowded {
+  first: model.Offset,
+  last: model.Offset,
+  feasts: YearlyFeasts,
+  transfers: model.Transfers,
+}
+
 type YearlyFeasts = List<(model.Offset, model.Rank)> where 1 <= it.size <= 4
 
 fn observance_on(take days: model.Days, rank: model.Rank) -> model.Observance {
@@ -304,7 +319,13 @@ fn observance_on(take days: model.Days, rank: model.Rank) -> model.Observance {
 fn Crowded.parish(self) -> model.Parish {
   jubilee = observance_on(:all_2027(@first, @last), :great)
   feasts = @feasts.map(((offset, rank)) => observance_on(:new_year(offset), rank))
-  model.Parish { name: :plain, place: none, observances: feasts + [jubilee], services: [] }
+  model.Parish {
+    name: :plain,
+    place: none,
+    observances: feasts + [jubilee],
+    services: [],
+    transfers: @transfers,
+  }
 }
 
 test "a crowded year is refused or published as in the model" (crowded: Crowded, year: model.Year) {
@@ -324,7 +345,7 @@ test "two years that are both written agree on every transfer across their new y
   crowded: Crowded,
 ) {
   set_time_limit(120s)
-  typed = crowded.parish().typed()
+  typed = crowded.parish().mended().typed()
   for year in 2026..=2027 {
     earlier = make(typed, year, Moment.epoch()) catch _ { continue }
     later = make(typed, year + 1, Moment.epoch()) catch _ { continue }
