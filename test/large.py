@@ -17,14 +17,14 @@ def service_name(number):
     return f"{number} " + "x" * (number % 7) + "Bríd, 聖; 🕯\\n" * (number % 11 + 1)
 
 
-def write_calendar(start, amendments=()):
+def write_calendar(start, more_lines=()):
     lines = ["parish Large | id large.example | zone Asia/Tokyo", "rank Feast | moves"]
     for number in range(SERVICE_COUNT):
         lines.append(f"service {service_name(number)} | every {WEEKDAYS[number % 7]} | {start}")
     for number in range(FEAST_COUNT):
         lines.append(f"observance Feast {number} | on 1 Jan | rank Feast")
     with open("parish.txt", "w", encoding="utf-8") as file:
-        file.write("\n".join(lines + list(amendments)))
+        file.write("\n".join(lines + list(more_lines)))
     subprocess.run([os.environ["PROGRAM"], "parish.txt", "2028", "--out", "site"], check=True)
 
 
@@ -105,3 +105,21 @@ def amended(name, start):
 
 write_calendar("18:30", amendments)
 assert read_calendar() == {uid: amended(*event) for uid, event in after.items()}
+
+# Every feast has a line, which keeps them in the opposite order. Next year's lines all ask for one
+# day, and aren't this year's mistakes.
+transfers = []
+for number in range(FEAST_COUNT):
+    day = YEAR[-1 - number]
+    transfers.append(f"transfer Feast {number} | on 1 Jan 2028 | to {day:%d %b %Y}")
+    transfers.append(f"transfer Feast {number} | on 1 Jan 2029 | to 1 Jun 2029")
+
+
+def transferred(name, start):
+    if name.startswith("Feast"):
+        return (name, f"{YEAR[-1 - int(name.split()[1])]:%Y%m%d}")
+    return (name, start)
+
+
+write_calendar("18:30", transfers)
+assert read_calendar() == {uid: transferred(*event) for uid, event in after.items()}
