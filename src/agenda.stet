@@ -238,7 +238,8 @@ pub proof fn a_corrected_date_keeps_the_id(
     == identify(parish_id, observance_id, service_id, corrected)
 }
 
-// Nothing is listed as transferred to a day on which a line of equal or higher rank is due.
+// Nothing is listed as transferred to a day on which a line of equal or higher rank is due, unless
+// a `transfer` line takes that one away.
 pub proof fn transfers_displace_no_equal(parish: Parish, year: dates.Year) {
   claim if observances.place(parish, year) returns placements {
     if draw_up(parish, placements) returns agenda {
@@ -248,7 +249,9 @@ pub proof fn transfers_displace_no_equal(parish: Parish, year: dates.Year) {
             (event.label == moved.label or moved.services.any(it => event.label == it.label))
               and every other in parish.observances {
                 every due in other.schedule.occurrences(placements.period) {
-                  if due.date == event.date { other.rank > moved.rank }
+                  if due.date == event.date {
+                    other.rank > moved.rank or is_asked_away(parish, other, due.date)
+                  }
                 }
               }
           }
@@ -280,6 +283,12 @@ fn check_ids(events: [Event]) {
   if not mistakes.is_empty() {
     lines = mistakes.map((line, message) => LineMistake { line, message })
     fail Mistakes { lines: lines.sorted_by(mistake => mistake.line) }
+  }
+}
+
+spec fn is_asked_away(parish: Parish, observance: parish.Observance, date: Date) -> Bool {
+  any line in parish.transfers {
+    line.due == date and unicode.name_key(line.name) == unicode.name_key(observance.label.name)
   }
 }
 

@@ -22,6 +22,14 @@ pub fn find(parish: Parish, placements: Placements, agenda: Agenda) -> List<Clas
     }
   }
 
+  claim every placement in placements.all {
+    if needs_explaining(placement, placements.year)
+        and placement.asked_by is some(line)
+        and line.due == placement.due.date {
+      any clash in result { tells_of(clash, line.value) }
+    }
+  }
+
   claim every replaced in agenda.replaced {
     result.has(replaced_service(parish, placements, replaced))
   }
@@ -188,6 +196,33 @@ pub proof fn no_amendment_is_lost(
   }
 }
 
+// So is each `transfer` line: in its own year as a clash under its old day, and else as not due.
+pub proof fn no_transfer_is_lost(
+  parish: Parish,
+  year: dates.Year,
+  planned: Agenda,
+  typed: Transfer,
+) {
+  require parish.transfers.has(typed)
+  claim if observances.place(parish, year) returns placements
+      and find(parish, placements, planned) returns clashes
+      and not_due(parish, placements, planned.events) returns absent {
+    if typed.due.year == year {
+      any clash in clashes { tells_of(clash, typed) }
+    } else {
+      absent.has(transfer_label(typed))
+    }
+  }
+
+  prove if observances.place(parish, year) returns placements and typed.due.year == year {
+    any it in placements.all {
+      it.asked_by?.value == typed
+        and it.due.date == typed.due
+        and needs_explaining(it, placements.year)
+    }
+  }
+}
+
 pub fn render(
   parish: Parish,
   year: dates.Year,
@@ -213,6 +248,10 @@ pub fn render(
 }
 
 fn lost_day(parish: Parish, placements: Placements, loser: Placement) -> Clash {
+  claim if loser.asked_by is some(line) and line.due == loser.due.date {
+    tells_of(result, line.value)
+  }
+
   fate = if loser.kept_on is some(date) {
     "is transferred to {in_words(date)}"
   } else if parish.ranks[loser.observance.rank].moves {
@@ -360,6 +399,10 @@ spec fn needs_explaining(placement: Placement, year: Span) -> Bool {
   due = placement.due.date
   kept_on = placement.kept_on else return year.first <= due <= year.last
   kept_on != due and (year.first <= due <= year.last or year.first <= kept_on <= year.last)
+}
+
+spec fn tells_of(clash: Clash, transfer: Transfer) -> Bool {
+  clash.date == transfer.due and any it in clash.lines { it == "Line {transfer.line} asks for it." }
 }
 
 spec fn is_used(amendment: Amendment, events: [Event]) -> Bool {

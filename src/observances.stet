@@ -58,25 +58,28 @@ pub fn place(parish: Parish, year: dates.Year) -> Placements {
   claim if succeeds { result.year == schedule.whole_years(year, year) }
   claim if succeeds { result.period == schedule.whole_years(year - 1, year + 1) }
 
-  // Every day that a typed line is due takes part, and no other.
+  claim if succeeds { has_all_that_are_due(parish, result.period, result.all) }
   claim if succeeds {
-    every observance in parish.observances {
-      every due in observance.schedule.occurrences(result.period) {
-        any placement in result.all { placement.observance == observance and placement.due == due }
+    every placement in result.all {
+      if placement.asked_by is none { goes_by_rank(parish, result, placement) }
+    }
+  }
+
+  // Any other is where a line that names it asks.
+  claim if succeeds {
+    every placement in result.all {
+      if placement.asked_by is some(line) {
+        parish.transfers.has(line.value)
+          and transfers.names(line.value, placement)
+          and placement.kept_on == line.to
       }
     }
   }
 
+  // Each of the year's lines names just one observance, and is the line that moves it.
   claim if succeeds {
-    every placement in result.all {
-      parish.observances.has(placement.observance)
-        and placement.observance.schedule.occurrences(result.period).has(placement.due)
-    }
-  }
-
-  claim if succeeds {
-    every placement in result.all {
-      if placement.asked_by is none { goes_by_rank(parish, result, placement) }
+    every line in parish.transfers {
+      if line.due.year == year { transfers.is_carried_out(line, result.all) }
     }
   }
 
@@ -84,6 +87,9 @@ pub fn place(parish: Parish, year: dates.Year) -> Placements {
   // day again, which may be what another line asks for, so the rest are tried afresh.
   var lines = parish.transfers.filter(it => year - 1 <= it.due.year <= year + 1)
   loop {
+    invariant every line in lines { parish.transfers.has(line) }
+    invariant every line in parish.transfers { line.due.year != year or lines.has(line) }
+
     placements = place_with(parish, year, lines)
     left = lines.filter(it => it.due.year == year or transfers.objection(it, placements) is none)
     if left.size == lines.size {
@@ -98,18 +104,23 @@ pub fn place(parish: Parish, year: dates.Year) -> Placements {
 // An observance gets no day if its line asks for one that it can't have.
 fn place_with(parish: Parish, year: dates.Year, lines: [Transfer]) -> Placements {
   from parish
-
-  period = schedule.whole_years(year - 1, year + 1)
-  var all = List<Placement>()
-  for observance in parish.observances {
-    for due in observance.schedule.occurrences(period) {
-      all.push(Placement { observance, due, kept_on: none })
-    }
+  claim result.year == schedule.whole_years(year, year)
+  claim result.period == schedule.whole_years(year - 1, year + 1)
+  claim has_all_that_are_due(parish, result.period, result.all)
+  claim every placement in result.all {
+    if placement.asked_by is none { goes_by_rank(parish, result, placement) }
   }
 
-  all.sort_by_int(placement => placement.due.date.day_number())
+  claim every placement in result.all { transfers.is_asked_rightly(lines, placement) }
+
+  period = schedule.whole_years(year - 1, year + 1)
+  var all = all_that_are_due(parish, period)
   transfers.attach(lines, edit all)
+  prove has_all_that_are_due(parish, period, all)
+
+  // Of two lines that ask for one day for one rank, the earlier has to be served first.
   all.sort_by_int(placement => placement.asked_by?.line else 0)
+  prove has_all_that_are_due(parish, period, all)
   bids = all.map(placement => bid_of(parish, period, placement))
   day_count = time.days_between(period.first, period.last) + 1
   settlement = precedence.settle(bids, 2 * parish.ranks.size, day_count)
@@ -118,6 +129,28 @@ fn place_with(parish: Parish, year: dates.Year, lines: [Transfer]) -> Placements
   }
 
   Placements { year: schedule.whole_years(year, year), period, all, holders: settlement.holders }
+}
+
+// They're in order of the day that they're due, and then of line.
+fn all_that_are_due(parish: Parish, period: Span) -> List<Placement> {
+  claim has_all_that_are_due(parish, period, result)
+  claim every placement in result { placement.asked_by is none }
+
+  var all = List<Placement>()
+  for at, observance in parish.observances {
+    invariant every it in all { it.asked_by is none and is_due(parish, period, it) }
+    invariant every done in parish.observances[..at] {
+      every due in done.schedule.occurrences(period) {
+        any it in all { it.observance == done and it.due == due }
+      }
+    }
+
+    occurrences = observance.schedule.occurrences(period)
+    all.append(occurrences.map(due => Placement { observance, due, kept_on: none }))
+  }
+
+  all.sort_by_int(placement => placement.due.date.day_number())
+  all
 }
 
 // One with a `transfer` line bids for its new day alone, and half a rank lower. So it can take the
@@ -194,6 +227,20 @@ spec fn rank_moves(parish: Parish, placement: Placement) -> Bool {
   parish.ranks.get(placement.observance.rank) is some(rank) and rank.moves
 }
 
+// Every day that a typed line is due takes part, and no other.
+spec fn has_all_that_are_due(parish: Parish, period: Span, all: [Placement]) -> Bool {
+  (every observance in parish.observances {
+    every due in observance.schedule.occurrences(period) {
+      any placement in all { placement.observance == observance and placement.due == due }
+    }
+  }) and every placement in all { is_due(parish, period, placement) }
+}
+
+spec fn is_due(parish: Parish, period: Span, placement: Placement) -> Bool {
+  parish.observances.has(placement.observance)
+    and placement.observance.schedule.occurrences(period).has(placement.due)
+}
+
 // It only leaves its day if it loses it and its rank moves, and then for the very next free day.
 spec fn goes_by_rank(parish: Parish, placements: Placements, placement: Placement) -> Bool {
   has_day_or_lost_fairly(placements, placement)
@@ -211,18 +258,20 @@ spec fn has_day_or_lost_fairly(placements: Placements, placement: Placement) -> 
     winner.kept_on == placement.due.date
       and (winner.observance.rank < placement.observance.rank
         or (winner.observance.rank == placement.observance.rank
-          and winner.due.date == placement.due.date))
+          and winner.due.date == placement.due.date
+          and winner.asked_by is none))
   }
 }
 
 // An equal or a higher rank has every day from its own until the one that it got. If it got none,
-// that's so of all the days that were left.
+// that's so of all the days that were left. No `transfer` line for an equal keeps it waiting.
 spec fn passes_no_free_day(placements: Placements, placement: Placement) -> Bool {
   first = placements.period.first
   last = placement.kept_on else placements.period.last
   every day in time.days_between(first, placement.due.date)..=time.days_between(first, last) {
     placements.holders.get(day) is some(some(index))
       and placements.all.get(index) is some(holder)
-      and holder.observance.rank <= placement.observance.rank
+      and (holder.observance.rank < placement.observance.rank
+        or (holder.observance.rank == placement.observance.rank and holder.asked_by is none))
   }
 }

@@ -7,7 +7,12 @@ import ./parish_file { LineMistake, Mistakes }
 
 // Gives each line to the observance that it names, unless it names two or an earlier line has it.
 pub fn attach(lines: [Transfer], edit all: List<Placement>) {
+  proved require every it in all { it.asked_by is none }
+  claim is_attached(lines, old all, all)
+
   for line in lines {
+    invariant is_attached(lines, old all, all)
+
     if named_by(line, all) is [at] and all[at].asked_by is none {
       all[at].asked_by = Frozen.of(line)
     }
@@ -15,6 +20,8 @@ pub fn attach(lines: [Transfer], edit all: List<Placement>) {
 }
 
 pub fn check(lines: [Transfer], placements: Placements) {
+  claim succeeds == every line in lines { is_carried_out(line, placements.all) }
+
   var mistakes = List<LineMistake>()
   for line in lines {
     if objection(line, placements) is some(message) {
@@ -27,13 +34,16 @@ pub fn check(lines: [Transfer], placements: Placements) {
 
 // Why a line that `attach` was given isn't carried out, if it isn't.
 pub fn objection(line: Transfer, placements: Placements) -> Text? {
+  claim (result is none) == is_carried_out(line, placements.all)
+
   named = match named_by(line, placements.all) {
     [] => return matches_none(line)
     [at] => placements.all[at]
     [one, other, ..] => return matches_two(placements.all[one], placements.all[other])
   }
 
-  if named.asked_by is some(earlier) and earlier.value != line { return is_taken(named, earlier) }
+  earliest = named.asked_by else panic("the first line to name just one observance is given to it")
+  if earliest.value != line { return is_taken(named, earliest) }
   if named.kept_on == line.to { return none }
   holder = placements.holder(line.to) else panic("a day is only lost if an observance has it")
   would_displace(line, holder)
@@ -41,6 +51,15 @@ pub fn objection(line: Transfer, placements: Placements) -> Text? {
 
 // Returns positions in `all`.
 fn named_by(line: Transfer, all: [Placement]) -> List<Size> {
+  claim every at in result { at < all.size and names(line, all[at]) }
+  claim every at, it in all {
+    if names(line, it) { result.has(at) }
+  }
+
+  claim every j in 0..result.size {
+    every i in 0..j { result[i] < result[j] }
+  }
+
   name = unicode.name_key(line.name)
   var named = List<Size>()
   for at, it in all {
@@ -78,4 +97,33 @@ fn would_displace(line: Transfer, holder: Placement) -> Text {
 
 fn describe(placement: Placement) -> Text {
   "\"{placement.observance.label.name}\" (line {placement.observance.label.line})"
+}
+
+pub spec fn names(line: Transfer, placement: Placement) -> Bool {
+  placement.due.date == line.due
+    and unicode.name_key(placement.observance.label.name) == unicode.name_key(line.name)
+}
+
+// The line names just one observance, which it has moved to the day that it asks for.
+pub spec fn is_carried_out(line: Transfer, all: [Placement]) -> Bool {
+  any at, it in all {
+    names(line, it)
+      and it.asked_by?.value == line
+      and it.kept_on == line.to
+      and every other in 0..all.size { other == at or not names(line, all[other]) }
+  }
+}
+
+// If it has a line, that's one of these, and names it.
+pub spec fn is_asked_rightly(lines: [Transfer], placement: Placement) -> Bool {
+  line = placement.asked_by else return true
+  lines.has(line.value) and names(line.value, placement)
+}
+
+spec fn is_attached(lines: [Transfer], before: [Placement], after: [Placement]) -> Bool {
+  after.size == before.size and every at in 0..before.size {
+    after[at].observance == before[at].observance
+      and after[at].due == before[at].due
+      and is_asked_rightly(lines, after[at])
+  }
 }
