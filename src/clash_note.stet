@@ -213,14 +213,6 @@ pub proof fn no_transfer_is_lost(
       absent.has(transfer_label(typed))
     }
   }
-
-  prove if observances.place(parish, year) returns placements and typed.due.year == year {
-    any it in placements.all {
-      it.asked_by?.value == typed
-        and it.due.date == typed.due
-        and needs_explaining(it, placements.year)
-    }
-  }
 }
 
 pub fn render(

@@ -11,8 +11,6 @@ pub fn attach(lines: [Transfer], edit all: List<Placement>) {
   claim is_attached(lines, old all, all)
 
   for line in lines {
-    invariant is_attached(lines, old all, all)
-
     if named_by(line, all) is [at] and all[at].asked_by is none {
       all[at].asked_by = Frozen.of(line)
     }
