@@ -94,17 +94,27 @@ pub fn not_due(parish: Parish, placements: Placements, events: [Event]) -> List<
   services = parish.services.filter(it => it.schedule.occurrences(placements.year).is_empty())
   used = Set.of(events.filter_map(event => event.amended?.by))
   unused = parish.amendments.filter(it => not used.has(it))
-  of_other_years = parish.transfers.filter(it => not placements.year.has(it.due))
+  of_other_years = transfers_of_other_years(parish, placements.year)
   labels = feasts.map(it => it.label)
     + services.map(it => it.service.label)
     + unused.map(it => label_of(it))
-    + of_other_years.map(it => transfer_label(it))
+    + of_other_years
   labels.sorted_by(label => label.line)
 }
 
 fn label_of(amendment: Amendment) -> Label {
   kind = if amendment.cancels() { "cancel" } else { "change" }
   Label { line: amendment.line, name: "{kind} {amendment.name}", id: "" }
+}
+
+fn transfers_of_other_years(parish: Parish, year: Span) -> List<Label> {
+  claim every label in result {
+    any it in parish.transfers { transfer_label(it) == label and not year.has(it.due) }
+  }
+
+  claim every it in parish.transfers { result.has(transfer_label(it)) or year.has(it.due) }
+
+  parish.transfers.filter(it => not year.has(it.due)).map(it => transfer_label(it))
 }
 
 fn transfer_label(transfer: Transfer) -> Label {

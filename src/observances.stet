@@ -128,7 +128,24 @@ fn place_with(parish: Parish, year: dates.Year, lines: [Transfer]) -> Placements
     all[i].kept_on = day.map(offset => dates.plus_days(period.first, offset))
   }
 
-  Placements { year: schedule.whole_years(year, year), period, all, holders: settlement.holders }
+  placements = Placements {
+    year: schedule.whole_years(year, year),
+    period,
+    all,
+    holders: settlement.holders,
+  }
+
+  // Taking the rule in parts spares the prover a long search.
+  prove every i, it in placements.all { bids[i] == bid_of(parish, period, it) }
+  prove every it in placements.all {
+    it.asked_by is not none or has_day_or_lost_fairly(placements, it)
+  }
+
+  prove every it in placements.all {
+    if it.asked_by is none and rank_moves(parish, it) { passes_no_free_day(placements, it) }
+  }
+
+  placements
 }
 
 // They're in order of the day that they're due, and then of line.
