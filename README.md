@@ -74,6 +74,27 @@ At its end, under `Not due in 2028`, the note lists each observance and unindent
 due on no day of the year and isn't moved into it, and the command says how many there are. They aren't
 clashes or mistakes, but look there for a mistyped year.
 
+## Keeping a feast on another day
+To keep an observance on a day of your choice in one year, add this line, unindented, anywhere after the parish's:
+
+    transfer St Anne | on 26 Jul 2027 | to 25 Jul 2027
+
+It names an observance, ignoring case and spacing. `on` is the day that it's due, before any clash, and `to`
+is another day of the same year, earlier or later. Both need their year.
+
+The observance goes there with its indented services, whether or not its rank `moves`, and they keep their
+identifiers. Its old day goes on as if it weren't due. As with any transfer, readers see `Transferred from`,
+it displaces a lower observance, and its services replace others. `cancel` and `change` find them on the new
+day. Your note counts it as one clash, under the old day.
+
+A malformed line is refused in any year, and so is a service that's indented under one of these lines. In its
+own year, a line is also refused if:
+- It matches no observance that's due that day, matches two, or matches one that an earlier line transfers.
+- An observance of equal or higher rank has the new day, whether it's due then or is transferred there. To
+  free the day, give that one a `transfer` line too. Two observances can swap days that way.
+
+Another year's line is listed as not due, so it can stay in the file.
+
 ## Cancelling or changing a service
 `except` takes a service away without a word. To tell your readers, add one of these lines, unindented,
 anywhere after the parish's:
@@ -128,11 +149,15 @@ The proofs start from your file as it was read, and from the days that each line
 otherwise, they're about runs that succeed, so they rule out neither a crash nor the refusal of a good file.
 
 **Clashes**, by your ranks, and before any `cancel` or `change` line:
-- A transferred observance never takes a day on which one of equal or higher rank is due, and no day
-  has two. That holds for the events in the calendar file too.
-- One loses its day only to a higher rank, or to an equal that's due on it too. It moves only if its
-  rank does, only forward, and only past days that an equal or a higher rank holds. If its rank moves,
-  it's dropped only when they hold every day to the end of the next year.
+- A transferred observance never takes a day on which one of equal or higher rank is due, unless a
+  `transfer` line takes that one away, and no day has two. That holds for the events in the calendar file too.
+- One with no `transfer` line loses its day only to a higher rank, or to an equal that's due on it too. It
+  moves only if its rank does, only forward, and only past days that an equal or a higher rank holds. If its
+  rank moves, it's dropped only when they hold every day to the end of the next year. An equal's `transfer`
+  line neither takes its day nor keeps it waiting.
+- Each of the year's `transfer` lines matches just one observance that's due on its `on`, and that one is kept
+  on its `to`. That a line is refused only for the reasons above is only tested, and so
+  is which other years' lines are carried out.
 - No year is written if each of its days ends with an observance waiting. The check for that picks out
   no other year, and finds the earliest line that's waiting on 31 December.
 - Any service that isn't indented is held on each day that it's due, unless it has a rank and that
@@ -152,9 +177,11 @@ otherwise, they're about runs that succeed, so they rule out neither a crash nor
   keeps its day. That a clash's entry names its line is only tested.
 - Each `cancel` or `change` line has an entry in the note for every service that it touches, or else is
   listed as not due. The entries' words and order are only tested.
+- Each of the year's `transfer` lines has a clash on its old day, which says that this line asks for it. The
+  rest of the entry's words are only tested.
 - The lines that are listed as not due are just those that are neither due in the year nor moved into it,
-  and the `cancel` and `change` lines that touch nothing in it, in the file's order. How the note lays
-  them out, and the counts that are printed, are only tested.
+  the `cancel` and `change` lines that touch nothing in it, and other years' `transfer` lines, in the file's
+  order. How the note lays them out, and the counts that are printed, are only tested.
 
 **The calendar file:**
 - It has each observance that's kept in the year, unless it's `unlisted`, with its own services, each
@@ -182,11 +209,11 @@ otherwise, they're about runs that succeed, so they rule out neither a crash nor
 - That a tie goes to the earlier line, and which of two equals that wait goes first.
 - How dates and times are written in the calendar file, with time zones, and the order of its events.
 - That identifiers are the same as earlier versions of the program made.
-- The `Changed from` line, and when it's given.
+- The words `Transferred from`, and the `Changed from` line and when it's given.
 - The monthly lists, and the note's words, overlaps and changes of the clocks.
 - That two years in a row, if both are written, agree on every transfer across their new year.
 - Saving the files, with a full disk, a run that's cut off, or two runs at once.
 
-One test draws whole parishes, with `every` lines, seasons and clashes around Easter and the new year.
-It reads back all that's published, and compares it with the separate model in src/model.tests.
+One test draws whole parishes, with `every` and `transfer` lines, seasons, and clashes around Easter and the
+new year. It reads back all that's published, and compares it with the separate model in src/model.tests.
 Another does the same for `cancel` and `change` lines around a new year, with src/amended_model.tests.
