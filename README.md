@@ -147,49 +147,47 @@ already published, give it to the new one, whichever line is named.
 ## What's proved
 The proofs start from your file as it was read, and from the days that each line is due. Unless one says
 otherwise, they're about runs that succeed, so they rule out neither a crash nor the refusal of a good file.
+They show which entries the note has. What an entry says, and the date that it's put under, are only tested.
 
 **Clashes**, by your ranks, and before any `cancel` or `change` line:
 - A transferred observance never takes a day on which one of equal or higher rank is due, unless a
   `transfer` line takes that one away, and no day has two. That holds for the events in the calendar file too.
-- One with no `transfer` line loses its day only to a higher rank, or to an equal that's due on it too. It
-  moves only if its rank does, only forward, and only past days that an equal or a higher rank holds. If its
-  rank moves, it's dropped only when they hold every day to the end of the next year. An equal's `transfer`
-  line neither takes its day nor keeps it waiting.
-- Each of the year's `transfer` lines matches just one observance that's due on its `on`, and that one is kept
-  on its `to`. That a line is refused only for the reasons above is only tested, and so
-  is which other years' lines are carried out.
-- No year is written if each of its days ends with an observance waiting. The check for that picks out
-  no other year, and finds the earliest line that's waiting on 31 December.
+- An observance with no `transfer` line loses its day only to a higher rank, or to an equal that's due on it too.
+- If it loses and its rank `moves`, it goes to the next day that no equal or higher rank holds. It's dropped
+  only if there's no such day by the end of the next year. If its rank doesn't move, it's dropped.
+- A `transfer` line never takes a day from an equal, and never keeps one waiting.
+- Each of the year's `transfer` lines matches just one observance, and that one is kept on the day that you
+  chose. When a line is refused, and which of other years' lines are carried out, are only tested.
+- A year is judged too full just when each of its days ends with an observance waiting, and then it isn't
+  written. The check finds the earliest line that's waiting on 31 December.
 - Any service that isn't indented is held on each day that it's due, unless it has a rank and that
   day's observance ranks higher and has services of its own.
 - The note has an entry for each of the year's observances that's moved or dropped, each that's moved
-  into the year, and each service that's replaced. What the entry says is only tested.
+  into the year, and each service that's replaced.
 
 **`cancel` and `change` lines**, applied to the year once its clashes are settled:
-- They leave it exactly the same identifiers and the same replaced services, and alter no event that they
-  don't touch. That the clashes are settled in the same way with and without them is only tested.
+- They change no identifier, add or remove no event, and bring back no replaced service. They alter no event
+  that they don't touch. That the clashes are settled the same way with and without them is only tested.
 - A service that's touched has the day, times and place that its line gives, and keeps the rest.
-- Once they've been read, they're refused just when one has one of the three mistakes above. Which line is
-  named, and in what words, is only tested.
+- A well-formed line is refused just when it matches two services on one day, touches one that an earlier
+  line touches, or touches nothing though all its days are in the year. The message is only tested.
 
 **No line is lost:**
 - Each observance and unindented service is in the calendar file or the note, unless it's `unlisted` and
-  keeps its day. That a clash's entry names its line is only tested.
+  keeps its day.
 - Each `cancel` or `change` line has an entry in the note for every service that it touches, or else is
-  listed as not due. The entries' words and order are only tested.
-- Each of the year's `transfer` lines has a clash on its old day, which says that this line asks for it. The
-  rest of the entry's words are only tested.
-- The lines that are listed as not due are just those that are neither due in the year nor moved into it,
-  the `cancel` and `change` lines that touch nothing in it, and other years' `transfer` lines, in the file's
-  order. How the note lays them out, and the counts that are printed, are only tested.
+  listed as not due.
+- Each of the year's `transfer` lines has an entry in the note.
+- Just these are listed as not due: observances and services that are neither due in the year nor moved into
+  it, `cancel` and `change` lines that touch nothing in it, and other years' `transfer` lines.
 
 **The calendar file:**
-- It has each observance that's kept in the year, unless it's `unlisted`, with its own services, each
-  other service that's held, and no other event. Just those that a `cancel` line touches are marked and
-  titled as cancelled.
+- It has the observances that are kept in the year, apart from `unlisted` ones, the services that are held,
+  and no other event. That it gives each the right date and time is only tested.
+- Just the services that a `cancel` line touches are marked and titled as cancelled.
 - Each event's identifier is made from the ids and from when its line is due, and nothing else. So no
-  time, place, note, rank, line number or transfer changes it, and nor does another `on` date that's
-  counted from the same year.
+  time, place, note, rank, line number or transfer changes it. For an `on` line, "when" is just the year that
+  it's counted from, so you can correct the date too. Finding that year is only tested.
 - Unfolding and unescaping the file gives back the parish's name, and each event's identifier, name,
   place and notes. A service has the parish's place, unless it has its own or a `change` gives it one.
 - Every line fits in 75 bytes, and a long one is cut only between characters. An accent that's stored
@@ -201,16 +199,17 @@ otherwise, they're about runs that succeed, so they rule out neither a crash nor
 - Easter is a Sunday from 22 March to 25 April.
 - Nothing is written unless the file has been read and the year worked out without a reported mistake.
 
-**Checked on every run:** no two events in a calendar share an identifier.
+**Checked on every run:** no two events in one year's calendar file share an identifier. Different years'
+files aren't compared, so two lines of one name, `on 25 Dec` and `on 25 Dec + 7`, can share one across a new year.
 
 **Only tested:**
 - Reading your file, which includes each line's id and rank, and reporting its mistakes.
 - Which Sunday Easter is, and the days that a line is due.
 - That a tie goes to the earlier line, and which of two equals that wait goes first.
-- How dates and times are written in the calendar file, with time zones, and the order of its events.
+- Time zones, and the order of the calendar file's events.
 - That identifiers are the same as earlier versions of the program made.
 - The words `Transferred from`, and the `Changed from` line and when it's given.
-- The monthly lists, and the note's words, overlaps and changes of the clocks.
+- The monthly lists, the counts that are printed, and the note's order, overlaps and changes of the clocks.
 - That two years in a row, if both are written, agree on every transfer across their new year.
 - Saving the files, with a full disk, a run that's cut off, or two runs at once.
 
