@@ -1,12 +1,11 @@
 # Notes
 
 ## Open questions
-- **Should a `transfer` line ever take a day from an observance of equal or higher rank?** It doesn't, by
-  rule 1, and the line is refused. That goes for one that's only there because a clash moved it, too: in 2027
-  another Feast can't have 29 March, where the Annunciation lands. Give that one a `transfer` line as well.
+None.
 
 ## Rules that must always hold
-1. A transferred observance never displaces one of equal or higher rank.
+1. A transferred observance never displaces one of equal or higher rank. So a `transfer` line never takes
+   a day from one, even one that a clash moved there.
 2. A day has one observance at most. One that loses its day loses it by my ranks, and if its rank
    moves, it goes to the very next free day. Only my `transfer` line puts one anywhere else.
 3. Nothing that I typed vanishes or moves without the note saying why. Each observance and unindented
