@@ -403,6 +403,43 @@ test "a mistaken transfer line is named, and nothing is written" with scenarios 
   })
 }
 
+// With these four, a test's own lines begin at 5.
+const three_ranks = """
+  parish St Anne's | id stannes.example | zone Europe/London | at Church
+  rank Great
+  rank Feast | moves
+  rank Sunday
+  """
+
+fn run_under_ranks(lines: Str, year: Int) -> CommandResult {
+  write_file("in", "{three_ranks}\n{lines}\n")
+  run_command("in {year} -o out")
+}
+
+// Expects the file to be refused, with nothing written, and returns its first mistake.
+fn first_mistake(lines: Str, year: Int) -> Text {
+  refused = run_under_ranks(lines, year)
+  expect refused.exit_code == 1 and refused.stdout == ""
+  expect read_file("out/{year}.ics") is none
+  refused.stderr.lines()[0].trim_prefix("parish-year: ")
+}
+
+test "Holy Week or Lent that's typed backwards is refused, in any year" with scenarios {
+  year = each(2027, 2028)
+  with_tool(() => {
+    expect first_mistake("service Mass | every day | 10:00 | in Easter - 1 to Easter - 6", year)
+      == `line 5: no season above is called "Easter - 1 to Easter - 6", and "Easter - 1 to Easter - 6" ends before it begins, so its ends may be the wrong way round`
+
+    lent = """
+      season Lent | from Saturday before Easter to Easter - 46
+      service Stations | every Friday | 19:00 | in Lent
+      """
+
+    expect first_mistake(lent, year)
+      == `line 5: "Saturday before Easter to Easter - 46" ends before it begins, so its ends may be the wrong way round`
+  })
+}
+
 test "the parish's own file is never overwritten" with scenarios {
   with_tool(() => {
     write_file("out/2028.ics", typed)
