@@ -222,6 +222,69 @@ test "a line that could be read two ways is refused" {
     """
 }
 
+// Every way to type the day that's this many after Easter.
+fn easter_spellings(days: Int) -> List<Text> {
+  weekday = ["Sun", "Mon", "Tue", "Wed", "Thu", "Fri", "Sat"][days.floor_mod(7)]
+  (sign, side) = if days < 0 { ("-", "before") } else { ("+", "after") }
+  var spellings: List<Text> = [
+    "Easter {sign} {days.abs()}",
+    "{days.abs() / 7 + 1} {weekday} on or {side} Easter",
+    if days == 0 { "Easter" } else { "{days.abs().ceil_div(7)} {weekday} {side} Easter" },
+  ]
+
+  if days.abs() <= 3 { spellings.push("{weekday} nearest Easter") }
+  spellings
+}
+
+// These are the places where a run of days can be typed.
+fn lines_with_run(run: Str) -> Text {
+  """
+    {heading}season Run | from {run}
+    service A | every day | 9:00 | except 1 Jan, {run}
+    service B | every day | 9:00 | in {run}
+    """
+}
+
+// `first` and `last` are counted from Easter, which is on 16 April in 2028.
+fn check_run_from_easter(first: Int, last: Int) {
+  easter = time.Date { year: 2028, month: 4, day: 16 }
+  year = schedule.whole_years(2028, 2028)
+  meant = year.first.through(year.last).filter(date => {
+    day = time.days_between(easter, date)
+    if first <= last { first <= day <= last } else { day >= first or day <= last }
+  })
+
+  for start in easter_spellings(first) {
+    for end in easter_spellings(last) {
+      typed = lines_with_run("{start} to {end}")
+      if last < first <= 0 {
+        expect mistakes_in(typed).count("may be the wrong way round") == 3
+      } else {
+        expect read(typed).services[1].schedule.occurrences(year).map(it => it.date) == meant
+      }
+    }
+  }
+}
+
+type NearEaster = Int where -70 <= it <= 70
+
+test "a run that's counted from Easter only goes into the next year if it begins after Easter Day" (
+  first: NearEaster,
+  last: NearEaster,
+) {
+  set_time_limit(120s)
+  check_run_from_easter(first, last)
+}
+
+test "so does one whose ends are on Easter Day or next to it" {
+  check_run_from_easter(each(-1..=1), each(-1..=1))
+}
+
+test "a run with a fixed end can go into the next year" {
+  run = each("8 Aug to 1 Aug", "Easter - 1 to 1 Feb", "1 May to Easter - 6")
+  expect mistakes_in(lines_with_run(run)) == ""
+}
+
 test "a service that runs too far into the next day is refused, whether it's indented or not" {
   service = each("  service B | 20:00-8:01", "service B | on 1 May | 20:00-8:01")
   expect mistakes_in("{heading}rank A\nobservance C | on 1 May | rank A\n{service}")
