@@ -52,6 +52,11 @@ Easter is the Western one. [examples/st-annes.txt](examples/st-annes.txt) is a w
 | An identifier | `id early` (see below) |
 | `unlisted` | The observance holds its day, but only its services are shown |
 
+A season or run of days whose end is earlier than its start goes on into the next year, as `25 Dec to 6 Jan`
+does. It's refused as typed backwards only if both ends are counted from Easter and neither falls after Easter
+Day, as in `Easter - 1 to Easter - 6`. So check any other yourself: `Easter + 50 to Easter - 47` is accepted,
+and so is `8 Aug to 1 Aug`, which lasts nearly a year.
+
 A service that ends on the next day can last 12 hours at most, by its typed times, whatever the clocks do
 that night. So `20:00-8:00` is fine, but `11:00-1:00` is refused, since you probably meant `11:00-13:00`.
 Type a longer vigil as two services with different names or ids, such as `18:00-20:00` and `20:00-8:00`.

@@ -143,7 +143,7 @@ fn Reader.add_season(edit self, fields: Fields) {
   fields.allow_only(["from"])
   key = unicode.name_key(fields.name)
   if @seasons.has(key) { fail mistake("there's already a season \"{fields.name}\"") }
-  if key.has(',') or as_dates(key) is not none {
+  if key.has(',') or phrases.names_days(key) {
     fail mistake("a season's name can't have a comma in it, or be a date, as \"Easter\" is")
   }
 
@@ -153,10 +153,6 @@ fn Reader.add_season(edit self, fields: Fields) {
   }
 
   @seasons[key] = phrases.read_season(phrase)
-}
-
-fn as_dates(phrase: Str) -> Season? {
-  phrases.read_season(phrase) catch _ { none }
 }
 
 fn Reader.add_observance(edit self, line: Int, fields: Fields) {

@@ -285,6 +285,11 @@ test "a run with a fixed end can go into the next year" {
   expect mistakes_in(lines_with_run(run)) == ""
 }
 
+test "a season can't be named like a run that's typed backwards" {
+  expect mistakes_in("{heading}season Easter - 1 to Easter - 6 | from 1 Jun to 31 Aug")
+    .starts_with("2: a season's name can't")
+}
+
 test "a service that runs too far into the next day is refused, whether it's indented or not" {
   service = each("  service B | 20:00-8:01", "service B | on 1 May | 20:00-8:01")
   expect mistakes_in("{heading}rank A\nobservance C | on 1 May | rank A\n{service}")

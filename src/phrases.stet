@@ -140,6 +140,21 @@ fn weekday_near_date(words: [Str]) -> Counted? {
 
 // Reads "1 Jun to 31 Aug", or a single date as a season of one day.
 pub fn read_season(phrase: Str) -> Season {
+  season = read_ends(phrase)
+  if season.is_backwards() {
+    fail mistake("\"{phrase}\" ends before it begins, so its ends may be the wrong way round")
+  }
+
+  season
+}
+
+// Whether it's a date or a run of days, even one that's typed backwards from Easter.
+pub fn names_days(phrase: Str) -> Bool {
+  _ = read_ends(phrase) catch _ { return false }
+  true
+}
+
+fn read_ends(phrase: Str) -> Season {
   text = phrase.lower_ascii()
   (first_text, some(last_text)) = text.cut_text(" to ") else {
     date = read_date(phrase)

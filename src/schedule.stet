@@ -51,6 +51,18 @@ pub fn Season.is_ambiguous(self) -> Bool {
   @years_to_end < 0 and not sample_years.all(year => @has_days(year))
 }
 
+// Whether it's counted from Easter, and would run from Easter Day or earlier round to an earlier
+// day still. That's easily typed, since before Easter the larger number comes first.
+pub fn Season.is_backwards(self) -> Bool {
+  if @first.anchor is not :easter or @last.anchor is not :easter { return false }
+
+  // Easter is always a Sunday, so these days are as far from it in every year.
+  year = sample_years[0]
+  @first.for_year(year) is some(first)
+    and @last.for_year(year) is some(last)
+    and last < first <= dates.easter(year)
+}
+
 fn Season.has_days(self, year: time.Year) -> Bool {
   @run(year) is some(run) and run.first <= run.last
 }
