@@ -440,6 +440,15 @@ test "Holy Week or Lent that's typed backwards is refused, in any year" with sce
   })
 }
 
+test "a new time that's typed with \"at\" is refused, in any year" with scenarios {
+  lines = "service Mass | every Sunday | 10:00\nchange Mass | on 14 Mar 2027 | at 11:00"
+  year = each(2027, 2028)
+  with_tool(() => {
+    expect first_mistake(lines, year)
+      == `line 6: "11:00" isn't a place, and a time is typed without "at", as in | 11:00`
+  })
+}
+
 test "the parish's own file is never overwritten" with scenarios {
   with_tool(() => {
     write_file("out/2028.ics", typed)
