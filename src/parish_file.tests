@@ -369,6 +369,45 @@ test "a malformed cancel or change line is refused" {
   expect mistakes_in(heading + line).starts_with("2: {opening}")
 }
 
+// What may follow the first number of a time, however it's typed.
+table TimePart | text: Str {
+  colon        | ":30"
+  point        | ".30"
+  am           | "am "
+  pm           | " PM "
+  mixed_case   | "Pm."
+  to           | " to 12"
+  capital_to   | " TO 1"
+  hyphen       | "-12"
+  dash         | " – 12"
+  space        | "\u{a0}00"
+}
+
+// Each has a word that no time has, though it may begin or end like one.
+const place_words = ["Amble Road", "Tom", "Ham", "a", "ampm", "Église", "amé", "聖堂"]
+
+fn change_at(place: Str) -> Text { "{heading}change Mass | on 7 Mar 2027 | at {place}" }
+
+test "no time becomes a change's place, and no place with a number is taken for a time" (
+  hour: time.Hour,
+  parts: List<TimePart>,
+) {
+  clock = "{hour}{parts.map(part => part.text).join("")}"
+  expect mistakes_in(change_at(clock)).contains(`a time is typed without "at"`)
+
+  for words in place_words {
+    for place in ["{clock} {words}", "{hour}{words} {clock}", "{words} {clock}", "to {clock}"] {
+      expect read(change_at(place)).amendments[0].change?.place == unicode.words(place).join(" ")
+    }
+  }
+}
+
+test "a time is refused as a place whatever else the change gives" {
+  place = each("11", "6.30PM", "11:00 to 12:00")
+  rest = each("", " | 11:00", " | note Tea")
+  expect mistakes_in(change_at(place) + rest).starts_with("2: \"{place}\" isn't a place")
+}
+
 test "a cancel, change or transfer line can go anywhere, but no service can be indented under it" {
   line = each(
     "cancel D | on 1 May 2027",
