@@ -1,7 +1,8 @@
 # Notes
 
 ## Open questions
-None.
+- **Should `at 11 a.m.` be refused in a `change`, as `at 11 am` is?** It isn't, and is published as the place.
+  A word is taken to be a run of letters, so its words are `a` and `m`.
 
 ## Rules that must always hold
 1. A transferred observance never displaces one of equal or higher rank. So a `transfer` line never takes

@@ -125,6 +125,10 @@ service is held there whatever that day's observance. A `cancel` can have a `not
 three. Cancelling an observance's services doesn't bring back one that they replaced. A service that's
 indented under one of these lines is refused, so type a stand-in unindented, with its own `on`.
 
+A time is typed without `at`. A `change` is refused, in any year, if its place begins with a digit and has no
+words but `am`, `pm` or `to`, in any case. So `at 11`, `at 6.30PM` and `at 11:00 to 12:00` are refused, and
+`at 10 Amble Road` is fine. Nothing else is caught: `at noon` and `at 11 a.m.` are published as places.
+
 Every event keeps its identifier, and readers see this in the calendar and the monthly lists:
 - A cancelled service stays, as `Cancelled: Evensong`. It has `STATUS:CANCELLED`, and the lists strike
   it through.

@@ -255,6 +255,10 @@ fn read_change(fields: Fields, days: Span) -> Change {
     fail mistake("it needs something to change: a time, \"at\", \"to\" or \"note\"")
   }
 
+  if change.place is some(place) and phrases.looks_like_time(place) {
+    fail mistake("\"{place}\" isn't a place, and a time is typed without \"at\", as in | 11:00")
+  }
+
   if change.date is some(date) {
     if fields.value("on") is none { fail mistake("\"to\" needs \"on\", and not \"in\"") }
     if date.year != days.first.year {

@@ -272,6 +272,14 @@ pub fn read_start(phrase: Str) -> ClockTime {
     else fail mistake("\"{phrase}\" isn't a start time on the 24-hour clock, like 18:30")
 }
 
+// Whether it was probably meant as a time, as "11" and "6.30PM" were. A word is a run of letters.
+pub fn looks_like_time(phrase: Str) -> Bool {
+  characters = phrase.lower_ascii().char_list()
+  words = characters.split_where(it => not unicode.is_letter(it))
+  characters is ['0'..='9', ..]
+    and words.all(word => word is [] | ['a', 'm'] | ['p', 'm'] | ['t', 'o'])
+}
+
 fn times_named(words: [Str]) -> Times? {
   match words {
     [start] => Times { start: try clock_time(start) }
