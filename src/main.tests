@@ -449,6 +449,33 @@ test "a new time that's typed with \"at\" is refused, in any year" with scenario
   })
 }
 
+test "two events that would share an identifier across a new year are refused in both years"
+    with scenarios {
+  masses = """
+    service Sung Mass | on 25 Dec | 10:00
+    service Sung Mass | on 25 Dec + 7 | 11:00
+    """
+
+  feasts = """
+    observance Year's End | on 31 Dec | rank Great
+    observance Our Lady | on 8 Dec 2027 | rank Feast
+    observance Our Lady | on 31 Dec 2027 | rank Feast
+    """
+
+  (lines, name, line) = each((masses, "Sung Mass", 6), (feasts, "Our Lady", 7))
+  with_tool(() => {
+    for year in 2027..=2028 {
+      mistake = first_mistake(lines, year)
+      expect mistake.starts_with("line {line}: a calendar couldn't tell \"{name}\" on ")
+      expect mistake.ends_with(
+        " from the one on line {line - 1}, so give this line an id of its own, as in | id second"
+      )
+
+      expect run_under_ranks("{lines} | id second", year).exit_code == 0
+    }
+  })
+}
+
 test "the parish's own file is never overwritten" with scenarios {
   with_tool(() => {
     write_file("out/2028.ics", typed)
