@@ -393,3 +393,97 @@ test "drawn cancel and change lines are refused or published as in their model" 
     matches_the_amended_model(parish.without_refused_lines(year), year)
   }
 }
+
+// These fall near a new year, or in another year than they're counted from.
+const namesake_days = [
+  "on 8 Dec",
+  "on 31 Dec",
+  "on 31 Dec 2027",
+  "on 1 Jan 2028",
+  "on 1 Jan - 1",
+  "on 25 Dec + 7",
+  "on 25 Dec + 7 | except 1 Jan 2028",
+  "on Sunday after 25 Dec",
+  "on Easter - 100",
+  "on 53rd Sunday after 31 Dec",
+  "every day | in 31 Dec",
+  "every day | in 31 Dec to 1 Jan",
+]
+
+type NamesakeDays = Int where 0 <= it < namesake_days.size
+
+// With `own_service`, the observance is unlisted, so only its service has an event.
+type NamesakeKind = service | observance | own_service
+
+// A line whose events are called Twin.
+data Namesake { kind: NamesakeKind, days: NamesakeDays, rank: SampleRank }
+type Namesakes = List<Namesake> where 2 <= it.size <= 3
+
+fn Namesake.typed(self, id: Str, note: Str) -> Text {
+  parts = "{namesake_days[@days]} | rank {@rank.name} | id {id}"
+  match @kind {
+    :service => "service Twin | {parts} | 9:00 | note {note}"
+    :observance => "observance Twin | {parts} | note {note}"
+    :own_service => "observance Twin | {parts} | unlisted\n  service Twin | 9:00 | note {note}"
+  }
+}
+
+// The identifiers in a year's calendar, of the events whose note ends with `note`.
+fn ids_in(lines: Str, year: dates.Year, note: Str = "") -> List<Text> {
+  made = make("{samples.heading}\n{lines}", year, Moment.epoch()) catch EmptyYear(_) { return [] }
+  entries = read_calendar(contents_of(made, "{year}.ics")).entries
+  entries
+    .filter(it => it.name == "Twin" and (it.description else "").ends_with(note))
+    .map(it => it.id)
+}
+
+// A namesake, by its position, has this identifier in this year's calendar.
+data Use { index: Size, year: Int, id: Text }
+
+fn uses_in(lines: Str, index: Size) -> List<Use> {
+  var uses = List<Use>()
+  for year in 2024..=2031 {
+    uses.append(ids_in(lines, year, "N{index}").map(id => Use { index, year, id }))
+  }
+
+  uses
+}
+
+// The first line takes the last days of each year, and replaces services.
+fn typed_namesakes(namesakes: [Namesake], taken: Str, id_of: fn(Size) -> Text) -> Text {
+  var lines = "observance Great | every day | in {taken} | rank Principal\n  service Vigil | 18:00"
+  for i, it in namesakes { lines.add("\n{it.typed(id_of(i), "N{i}")}") }
+  lines
+}
+
+test "a year is refused if an event of any year would share an identifier with one of its own" (
+  namesakes: Namesakes,
+  is_year_end_taken: Bool,
+) {
+  set_time_limit(120s)
+  taken = if is_year_end_taken { "30 Dec to 31 Dec" } else { "1 Jul" }
+
+  // Each namesake has the id in turn, so that what it would publish can be seen. Alone in a file,
+  // it's never dropped or replaced.
+  var published = List<Use>(), alone = List<Use>()
+  for i, it in namesakes {
+    lines = typed_namesakes(namesakes, taken, j => if j == i { "twin" } else { "other {j}" })
+    published.append(uses_in(lines, i))
+    alone.append(uses_in(it.typed("twin", "N{i}"), i))
+  }
+
+  lines = typed_namesakes(namesakes, taken, _ => "twin")
+  for year in 2027..=2028 {
+    own = published.filter(it => it.year == year)
+    is_refused = not refused_lines("{samples.heading}\n{lines}", year).is_empty()
+    if own.any(it => published.any(other => other.id == it.id and other != it)) {
+      expect is_refused
+    } else if is_refused {
+      expect own.any(it => {
+        alone.any(other => other.id == it.id and other.index != it.index and other.year != year)
+      })
+    } else {
+      expect ids_in(lines, year).sorted() == own.map(it => it.id).sorted()
+    }
+  }
+}
