@@ -11,7 +11,8 @@
    moves, it goes to the very next free day. Only my `transfer` line puts one anywhere else.
 3. Nothing that I typed vanishes or moves without the note saying why. Each observance and unindented
    service shows in the year's calendar or its note, unless it's unlisted and keeps its day.
-4. An event keeps its identifier when I correct its time, and no two events in a file share one.
+4. An event keeps its identifier when I correct its time. Two different events never share one, even in
+   different years' calendars that are written from one file.
 5. Folding a long line never splits a character, and my text reads back as I typed it.
 6. If my file has a mistake, I'm told its line, and what I've already published is left alone.
 7. If two years in a row are both written from one file, they agree on every transfer across their new year.
@@ -70,6 +71,8 @@
   due for that alone, and isn't refused for that night. If two lines touch a service then, the earlier counts.
 - The calendar file is for subscribing to, and has no SEQUENCE. Each run stamps every event with the time,
   which marks it as the newer version.
+- A year is refused for an identifier only if one of its own events has it. The other line counts if a clash
+  carries it into the next year, or if it's due in another year, even if it's dropped or replaced there.
 - A year with no events is refused, with exit code 1, and gets no note of its lines that aren't due.
 - An output that would overwrite the parish's file is refused, with exit code 2.
 - Each file is replaced whole, and two runs into one folder take turns. A run that's cut off may leave

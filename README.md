@@ -153,6 +153,10 @@ Two services of one name on one day, such as two Sunday Masses, need telling apa
 lines of one name in one year. The command asks you to give one of them an `id`. If the other is
 already published, give it to the new one, whichever line is named.
 
+That goes for two that fall in different years as well, such as `on 25 Dec` and `on 25 Dec + 7`, which are
+counted from the same year, or two observances of which a clash carries one over the new year. Both years are
+refused. A year can be refused even if the other year's event would be dropped or replaced.
+
 ## What's proved
 The proofs start from your file as it was read, and from the days that each line is due. Unless one says
 otherwise, they're about runs that succeed, so they rule out neither a crash nor the refusal of a good file.
@@ -208,8 +212,8 @@ They show which entries the note has. What an entry says, and the date that it's
 - Easter is a Sunday from 22 March to 25 April.
 - Nothing is written unless the file has been read and the year worked out without a reported mistake.
 
-**Checked on every run:** no two events in one year's calendar file share an identifier. Different years'
-files aren't compared, so two lines of one name, `on 25 Dec` and `on 25 Dec + 7`, can share one across a new year.
+**Checked on every run:** no two events in one year's calendar file share an identifier. They're also compared
+with what other lines could put in other years' calendars. That this finds every such event is only tested.
 
 **Only tested:**
 - Reading your file, which includes each line's id and rank, and reporting its mistakes.

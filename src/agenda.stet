@@ -7,7 +7,7 @@ import ./dates
 import ./observances { Placement, Placements }
 import ./parish { Amendment, Label, Parish, ScheduledService, Service, Times }
 import ./parish_file { LineMistake, Mistakes }
-import ./schedule { Occurrence, Span }
+import ./schedule { Occurrence, Schedule, Span, whole_years }
 
 pub data Event {
   id: Uuid,
@@ -107,7 +107,7 @@ pub fn draw_up(parish: Parish, placements: Placements) -> Agenda {
 
   events.sort_by(event => event.order())
   replaced.sort_by(it => (it.date, it.service.times.start))
-  check_ids(events)
+  check_ids(events, events_elsewhere(parish, placements))
   Agenda { events, replaced }
 }
 
@@ -261,28 +261,81 @@ pub proof fn transfers_displace_no_equal(parish: Parish, year: dates.Year) {
   }
 }
 
+// Includes every event that another year's calendar could hold with an identifier of this year's.
+// Those years aren't all settled, so a line counts when it's due in one, whatever it would lose to.
+fn events_elsewhere(parish: Parish, placements: Placements) -> List<Event> {
+  year = placements.year
+  var line_counts = Map<Text, Int>(), events = List<Event>()
+  for it in parish.observances { line_counts.increment(it.label.id) }
+  for it in parish.services { line_counts.increment(it.service.label.id) }
+
+  for observance in parish.observances {
+    if line_counts.get(observance.label.id) == 1 { continue }
+    for due in due_elsewhere(observance.schedule, year) {
+      placement = Placement { observance, due, kept_on: due.date }
+      events.append(observance_events(parish, placement, due.date))
+    }
+  }
+
+  for placement in placements.all {
+    if year.has(placement.due.date) and placement.kept_on is some(date) and not year.has(date) {
+      events.append(observance_events(parish, placement, date))
+    }
+  }
+
+  // A service on an `every` line is known by its day, and never leaves that day's year.
+  for it in parish.services {
+    if line_counts.get(it.service.label.id) == 1 or it.schedule.days is not :yearly(_) { continue }
+    for due in due_elsewhere(it.schedule, year) {
+      events.push(service_event(parish, it.service, none, due, due.date))
+    }
+  }
+
+  events
+}
+
+// A year's events were due in it or in the year before. An `on` line is due from one year before
+// the year that it's known by to two years after, so two of them can be three years further apart.
+fn due_elsewhere(schedule: Schedule, year: Span) -> List<Occurrence> {
+  reach = if schedule.days is :yearly(_) { 3 } else { 0 }
+  years = whole_years(year.first.year - 1 - reach, year.last.year + reach)
+  schedule.occurrences(years).filter(due => not year.has(due.date))
+}
+
 // Two lines of one name are refused and not numbered, since a number would change with their order.
-fn check_ids(events: [Event]) {
+fn check_ids(events: [Event], elsewhere: [Event]) {
   claim if succeeds { have_distinct_ids(events) }
 
-  var first_lines = Map<Uuid, Int>(), mistakes = Map<Int, Text>()
+  var firsts = Map<Uuid, Size>(), mistakes = Map<Int, Text>()
   for at, event in events {
-    invariant every earlier in events[..at] { first_lines.has(earlier.id) }
+    invariant every earlier in events[..at] { firsts.has(earlier.id) }
     invariant if mistakes.is_empty() { have_distinct_ids(events[..at]) }
 
-    if first_lines.get(event.id) is some(other) {
-      line = max(other, event.label.line)
-      if not mistakes.has(line) {
-        mistakes[line] = "a calendar couldn't tell \"{event.label.name}\" on {event.date} from the one on line {min(other, event.label.line)}, so give this line an id of its own, as in | id second"
-      }
+    if firsts.get(event.id) is some(first) {
+      ask_for_id(edit mistakes, event, events[first].label.line)
     } else {
-      first_lines[event.id] = event.label.line
+      firsts[event.id] = at
     }
+  }
+
+  // If the line is the same, so is the event, which a clash has carried into this year.
+  for other in elsewhere {
+    event = events[firsts.get(other.id) else continue]
+    if event.label.line > other.label.line { ask_for_id(edit mistakes, event, other.label.line) }
+    if other.label.line > event.label.line { ask_for_id(edit mistakes, other, event.label.line) }
   }
 
   if not mistakes.is_empty() {
     lines = mistakes.map((line, message) => LineMistake { line, message })
     fail Mistakes { lines: lines.sorted_by(mistake => mistake.line) }
+  }
+}
+
+// The later of the two lines is the one to mend.
+fn ask_for_id(edit mistakes: Map<Int, Text>, event: Event, other_line: Int) {
+  line = max(other_line, event.label.line)
+  if not mistakes.has(line) {
+    mistakes[line] = "a calendar couldn't tell \"{event.label.name}\" on {event.date} from the one on line {min(other_line, event.label.line)}, so give this line an id of its own, as in | id second"
   }
 }
 

@@ -93,6 +93,61 @@ test "two lines that would share an identifier are refused" {
   expect false
 }
 
+fn mistakes_in(lines: Str, year: Int) -> List<Text> {
+  _ = agenda_of(lines, year) catch e {
+    return e.lines.map(it => "{it.line}: {it.message.cut(',').0}")
+  }
+
+  []
+}
+
+test "two events that are four years apart can't share an identifier, and no other year is refused" {
+  lines = """
+    observance Jubilee | every day | in 2 Jan 2027 to 31 Dec 2027 | rank Principal
+    observance Twin | on 1 Jan 2025 - 1 | rank Festival
+    observance Twin | on 53rd Sunday after 31 Dec 2025 | rank Festival
+    """
+
+  (year, date) = each((2024, "2027-01-03"), (2028, "2028-01-01"))
+  expect mistakes_in(lines, year)
+    == ["8: a calendar couldn't tell \"Twin\" on {date} from the one on line 7"]
+  for other in [2023, 2025, 2026, 2027, 2029] { expect mistakes_in(lines, other).is_empty() }
+}
+
+test "nor can two on every lines, when a clash carries one over the new year" {
+  lines = """
+    observance Twin | every day | in 31 Dec 2027 | rank Festival | unlisted
+      service Mass | 9:00
+    observance Twin | every Friday | in 31 Dec 2027 | rank Festival | unlisted
+      service Mass | 10:00
+    """
+
+  year = each(2027, 2028)
+  expect mistakes_in(lines, year)
+    == ["9: a calendar couldn't tell \"Mass\" on 2028-01-01 from the one on line 7"]
+  expect mistakes_in(lines.replace("Mass | 10:00", "Vespers | 18:00"), year).is_empty()
+}
+
+test "a namesake that's dropped in the same year needs no id" {
+  lines = """
+    observance Twin | on 31 Dec | rank Festival
+    observance Twin | on 31 Dec | rank Memorial
+    """
+
+  expect events_on("2028-12-31", lines) == "Twin"
+}
+
+test "looking for namesakes in the first and last years causes no panic" {
+  lines = """
+    season Late | from 53rd Sunday after 31 Dec to 52nd Sunday before 1 Jan
+    season Wide | from 31 Dec + 365 to 30 Dec + 365
+    service Twin | on 53rd Sunday after 31 Dec | 9:00 | in Late, Wide
+    service Twin | on 1 Jan - 365 | 9:00 | in Late, Wide
+    """
+
+  expect mistakes_in(lines, each(1583, 9990)).size == 1
+}
+
 test "one name can have different times in different seasons" {
   lines = """
     season Summer | from 1 Jun to 31 Aug

@@ -1,7 +1,7 @@
 // Dates that come round once a year, whether fixed or counted from Easter.
 import time { Date }
 
-// The Gregorian calendar's first whole year is 1583. A year's calendar looks at dates up to six
+// The Gregorian calendar's first whole year is 1583. A year's calendar looks at dates up to nine
 // years on, and iCalendar's years have four digits.
 pub type Year = Int where 1583 <= it <= 9990, "has to be from 1583 to 9990"
 
