@@ -476,6 +476,19 @@ test "two events that would share an identifier across a new year are refused in
   })
 }
 
+test "a stand-in under a commented-out cancel line doesn't join the feast above" with scenarios {
+  lines = """
+    observance St Anne | on 26 Jul | rank Feast
+    # cancel Evensong | on 7 Mar 2027
+      service Said Prayer | 16:00
+    """
+
+  with_tool(() => {
+    expect first_mistake(lines, 2027)
+      == "line 7: the cancel on line 6 is commented out, so comment this out too, or move it"
+  })
+}
+
 test "the parish's own file is never overwritten" with scenarios {
   with_tool(() => {
     write_file("out/2028.ics", typed)
