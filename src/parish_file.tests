@@ -182,6 +182,58 @@ test "commenting lines out never gives a service to another observance" (
   }
 }
 
+// An indented service that's typed under one of these is meant for it.
+table Heading | typed: Str {
+  observance  | "Observance F | on 1 May | rank A"
+  cancel      | "cancel D | on 1 May 2027"
+  change      | "CHANGE\u{a0}D|on 1 May 2027|11:00"
+  transfer    | "transfer F | on 1 May 2027 | to 2 May 2027"
+}
+
+// None of these comes between a service and its heading.
+table Aside   | typed: Str {
+  blank       | ""
+  remark      | "# change this next year"
+  indented    | "  # cancel, transfer or keep?"
+  table_head  | "# changes | by whom"
+  own_service | "#  service Vespers | 16:00"
+  service     | "# service Vespers | on 1 May | 16:00 | note cancel if wet"
+}
+
+type DrawnLine = heading(Heading, Marking) | aside(Aside) | service
+
+test "an indented service belongs to the heading that it's typed under, or else it's refused" (
+  drawn: List<DrawnLine>,
+) {
+  var typed = "{heading}rank A\nobservance First | on 2 May | rank A\n", owner: Int? = 3
+  var kept = List<(Int, Int)>(), refused = List<Text>()
+  for line in drawn {
+    match line {
+      :heading(kind, marking) => {
+        typed.add("{marking.prefix}{kind.typed}\n")
+        owner = if kind is :observance and not marking.is_comment() {
+          typed.count("\n")
+        } else {
+          none
+        }
+      }
+      :aside(aside) => typed.add("{aside.typed}\n")
+      :service => {
+        typed.add("  service S | 9:00\n")
+        number = typed.count("\n")
+        if owner is some(it) { kept.push((it, number)) } else { refused.push("{number}") }
+      }
+    }
+  }
+
+  expect mistakes_in(typed).lines().map(it => copy it.cut(':').0) == refused
+  if refused.is_empty() {
+    expect kept == read(typed).observances.flat_map(feast => {
+      feast.services.map(service => (feast.label.line, service.label.line))
+    })
+  }
+}
+
 test "a line in another encoding is refused" {
   expect mistakes_in(concat([heading, "rank F", [0xe9], "ile"]))
     == "2: it isn't UTF-8, so save the file again as UTF-8"
