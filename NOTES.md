@@ -39,7 +39,7 @@
 - A season can't be named like a date, such as `Easter`, or have a comma in its name.
 - Names of ranks, seasons and ids ignore case and spacing. No text can hold a `|` or a control character.
 - An indented service is refused under a `cancel`, `change` or `transfer` line, even after comments or blank
-  lines, and under a comment that looks like an observance's line, with its `|`.
+  lines. A comment counts as a commented-out line if it has a `|`, and its first word is the line's, in any case.
 - A line ends with LF or CR LF. Any other kind of line break inside one is refused, even in a comment.
 - In every text, a run of spaces, tabs or no-break spaces is published as one space.
 - The years before and after are settled too, so a transfer can cross the new year, and both years'

@@ -69,7 +69,9 @@ Type a longer vigil as two services with different names or ids, such as `18:00-
 - A year is refused as too full if every one of its days ends with some observance still waiting. The
   command names the earliest line that's waiting on 31 December. Only the year that you ask for is
   judged, so the year after a refused one is still written, and may lack a transfer out of that year.
-- Indented services belong to the observance above them, and move or are dropped with it.
+- Indented services belong to the observance above them, and move or are dropped with it. One is refused under
+  a commented-out `observance`, `cancel`, `change` or `transfer` line. A comment with no `|` is harmless, and so
+  is a commented-out `service` line, which switches off just that service.
 - Any other service stays on its day. If it has a rank, it's replaced when the day's observance ranks
   higher and has services of its own. Without a rank it's always held.
 - Services that overlap in one place are both listed, and the note points them out. It goes by typed

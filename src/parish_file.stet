@@ -19,7 +19,7 @@ type Parent =
   | nothing
   | observance(Size)
   | unreadable
-  | commented_out(line: Int)
+  | commented_out(kind: Text, line: Int)
   | one_off(kind: Text, line: Int)  // A `cancel`, `change` or `transfer` line.
 
 type Reader { parish: Parish, seasons: Map<Text, Season> = Map(), parent: Parent = :nothing }
@@ -73,9 +73,12 @@ fn Line.text(self) -> Text { unicode.trim(@bytes.utf8_lossy()) }
 
 fn Line.is_comment(self) -> Bool { @text().starts_with("#") }
 
-fn Line.is_commented_out_observance(self) -> Bool {
+// The kind of line that a comment seems to have been, if a service under it could be meant for it.
+fn Line.commented_out_kind(self) -> Text? {
   text = @text().lower_ascii().replace("#", " ")
-  @is_comment() and unicode.words(text).first() == "observance" and text.has('|')
+  if not @is_comment() or not text.has('|') { return none }
+  kind = try unicode.words(text).first()
+  if kind is "observance" | "cancel" | "change" | "transfer" { kind } else { none }
 }
 
 fn Line.is_indented(self) -> Bool {
@@ -103,7 +106,7 @@ fn read_zone(name: Str) -> Zone {
 }
 
 fn Reader.add(edit self, line: Line) {
-  if line.is_commented_out_observance() { @parent = :commented_out(line.number) }
+  if line.commented_out_kind() is some(kind) { @parent = :commented_out(kind, line.number) }
   if line.is_comment() { return }
   if line.is_indented() { return @add_own_service(line) }
 
@@ -184,9 +187,9 @@ fn Reader.add_own_service(edit self, line: Line) {
     fail mistake("only a service can be indented, and only under its observance")
   }
 
-  if @parent is :commented_out(number) {
+  if @parent is :commented_out(kind, number) {
     fail mistake(
-      "the observance on line {number} is commented out, so comment this out too, or move it"
+      "the {kind} on line {number} is commented out, so comment this out too, or move it"
     )
   }
 
