@@ -1,5 +1,6 @@
 // These tests run the real main on a simulated machine.
 import server/scenarios { CommandResult, check_concurrent, read_file, run_command, write_file }
+import ./readers
 import ./samples
 
 const typed = "{samples.heading}\nservice Mass | on 1 May | 10:00\n"
@@ -486,6 +487,19 @@ test "a stand-in under a commented-out cancel line doesn't join the feast above"
   with_tool(() => {
     expect first_mistake(lines, 2027)
       == "line 7: the cancel on line 6 is commented out, so comment this out too, or move it"
+  })
+}
+
+test "the list names the usual place when a change moves a service to it" with scenarios {
+  with_tool(() => {
+    lines = "service Mass | every Sunday | 10:00 | at Hall\nchange Mass | on 7 May 2028 | at Church"
+    expect run_under_ranks(lines, 2028).exit_code == 0
+    expect readers.read_page(read_file("out/2028-05.html") else "") == [
+      "2028-05-07 10:00 Mass At Church Changed from Sunday 7 May 2028, 10:00, Hall",
+      "2028-05-14 10:00 Mass At Hall",
+      "2028-05-21 10:00 Mass At Hall",
+      "2028-05-28 10:00 Mass At Hall",
+    ]
   })
 }
 
