@@ -265,7 +265,7 @@ pub fn Parish.items(self, year: Int) -> List<Text> {
     it = @now(was)
     strike = if it.is_cancelled() { "~" } else { "" }
     var words = [it.times.text(), it.title()].map(word => "{strike}{word}{strike}")
-    if it.place is :hall { words.push("At hall") }
+    if it.place is :hall or it.place != was.service.place { words.push("At {it.place.name}") }
     items.push("{date_of(it.day)} {(words + it.remarks()).join(" ")}")
     if it.day != was.day {
       struck = "~{was.service.times.text()}~ ~{was.service.name.name}~"

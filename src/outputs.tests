@@ -487,3 +487,27 @@ test "a year is refused if an event of any year would share an identifier with o
     }
   }
 }
+
+table Venue | part: Str {
+  unsaid    | ""
+  church    | " | at Church"
+  capitals  | " | at CHURCH"
+  hall      | " | at Hall"
+}
+
+test "a reader of the list goes to the place that the calendar file gives" {
+  (usual, own, changed) = (each(Venue.all), each(Venue.all), each(Venue.all))
+  typed = """
+    parish P | id p | zone UTC{usual.part}
+    service Mass | on 7 May | 10:00{own.part}
+    change Mass | on 7 May 2028 | {each("note Tea", "11:00", "to 8 May 2028")}{changed.part}
+    """
+
+  made = make(typed, 2028, Moment.epoch())
+  item = read_page(contents_of(made, "2028-05.html")).last() else panic("the Mass is listed")
+
+  // She goes to the first place that's named, or else to the usual one.
+  named = item.lower_ascii().words().first_where(word => word is "church" | "hall")
+  expect (named else usual.part.lower_ascii().words().last())
+    == read_calendar(contents_of(made, "2028.ics")).entries[0].place?.lower_ascii()
+}
