@@ -135,6 +135,7 @@ Every event keeps its identifier, and readers see this in the calendar and the m
 - A cancelled service stays, as `Cancelled: Evensong`. It has `STATUS:CANCELLED`, and the lists strike
   it through.
 - One whose day, times or place now differ says `Changed from Sunday 14 March 2027, 10:30, Church`.
+- If its place is new, the lists give that too, as in `At Church`, even when it's the parish's usual place.
 - The lists also show a moved one on its old day, struck through, with `Moved to Saturday 20 March`.
 - The line's `note` comes last, after the service's own.
 

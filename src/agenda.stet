@@ -37,6 +37,12 @@ pub fn Event.title(self) -> Text {
   if @is_cancelled() { "Cancelled: {@label.name}" } else { @label.name }
 }
 
+// Whether a `change` line has put it somewhere else. A place's capitals don't count.
+pub fn Event.has_new_place(self) -> Bool {
+  was = @amended else return false
+  unicode.name_key(@place else "") != unicode.name_key(was.old_place else "")
+}
+
 // The words for readers, if its day, times or place aren't what they were.
 pub fn Event.changed_from(self) -> Text? {
   was = try @amended
@@ -44,7 +50,7 @@ pub fn Event.changed_from(self) -> Text? {
   if @date == was.old_date
       and times.start == was.old_times.start
       and times.minutes() == was.old_times.minutes()
-      and unicode.name_key(@place else "") == unicode.name_key(was.old_place else "") {
+      and not @has_new_place() {
     return none
   }
 

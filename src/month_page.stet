@@ -89,8 +89,8 @@ fn item(parish: Parish, event: Event) -> Html {
     details.push(" <small>Transferred from {due.day} {dates.month_name(due.month)}</small>")
   }
 
-  // The usual place goes without saying.
-  if event.place is some(place) and event.place != parish.place {
+  // The usual place goes without saying, unless "Changed from" names another.
+  if event.place is some(place) and (event.place != parish.place or event.has_new_place()) {
     details.push(" <small>At {place}</small>")
   }
 
