@@ -503,6 +503,33 @@ test "the list names the usual place when a change moves a service to it" with s
   })
 }
 
+test "a feast that's transferred from another year gives that year" with scenarios {
+  with_tool(() => {
+    lines = """
+      service Mass | every Sunday | 10:00 | at Hall
+      observance Year's End | on 31 Dec | rank Great
+      observance St Sylvester | on 31 Dec | rank Feast
+      observance St Basil | on 1 Jan | rank Sunday
+      change Mass | on 7 May 2028 | at Church
+      """
+
+    expect run_under_ranks(lines, 2028) == CommandResult {
+      stdout: """
+        Wrote 2028.ics with 55 events, and 12 monthly lists.
+        2028-clashes.txt explains 3 clashes.
+        Services: 0 cancelled, 1 changed.
+
+        """,
+    }
+
+    expect readers.read_page(read_file("out/2028-01.html") else "")[0]
+      == "2028-01-01 St Sylvester Transferred from 31 December 2027"
+    expect lines_starting("  The day goes to St Sylvester", "out/2028-clashes.txt") == [
+      "  The day goes to St Sylvester (Feast, line 7), transferred from 31 December 2027, because it ranks higher.",
+    ]
+  })
+}
+
 test "the parish's own file is never overwritten" with scenarios {
   with_tool(() => {
     write_file("out/2028.ics", typed)
