@@ -79,6 +79,11 @@ fn in_words(date: Date) -> Text {
   "{weekdays[date.weekday() - 1]} {day_and_month(date)} {date.year}"
 }
 
+// A reader takes a date with no year to be in the year of the day that it's under.
+fn as_read_under(date: Date, heading: Date) -> Text {
+  if date.year == heading.year { day_and_month(date) } else { typed_day(date) }
+}
+
 // Typing the file
 
 // Each observance takes two lines, of which the second may be blank.
@@ -351,7 +356,7 @@ pub fn Parish.published(self, year: Year) -> Published {
           and @observances[due.index].service is not none {
         service = "{it.service.label.title("S{i}")} at {it.service.times()}"
         source = "({rank.name}, line {@service_line(i)})"
-        reason = "It's replaced by the services of {@describe(due)}"
+        reason = "It's replaced by the services of {@describe_holder(due, date)}, because"
         published.explained.push("{in_words(date)}: {service} {source} is not held. {reason}")
       } else {
         id = it.days.identifier("", it.service.label.id("S{i}"), date)
@@ -368,6 +373,11 @@ pub fn Parish.published(self, year: Year) -> Published {
 fn Parish.describe(self, due: Due) -> Text {
   it = @observances[due.index]
   "{it.label.title("F{due.index}")} ({it.rank.name}, line {observance_line(due.index)})"
+}
+
+fn Parish.describe_holder(self, due: Due, date: Date) -> Text {
+  if due.date == date { return @describe(due) }
+  "{@describe(due)}, transferred from {as_read_under(due.date, date)}"
 }
 
 fn Parish.lost_days(self, walk: Walk, year: Year) -> List<Text> {
@@ -388,7 +398,8 @@ fn Parish.lost_days(self, walk: Walk, year: Year) -> List<Text> {
       reason = if walk.asked.get(due) is some(request) {
         "Line {request.line} asks for it."
       } else {
-        "The day goes to {@describe(walk.holders.get(date) else panic("it lost to somebody"))}"
+        holder = walk.holders.get(date) else panic("it lost to somebody")
+        "The day goes to {@describe_holder(holder, date)}, because"
       }
 
       explained.push("{in_words(date)}: {@describe(due)} {fate}. {reason}")
@@ -427,7 +438,7 @@ fn Parish.events_of(self, due: Due, date: Date) -> List<Listed> {
   var events = List<Listed>(), details = List<Text>(), item = "{date} {name}"
   if due.date != date {
     details.push("Transferred from {in_words(due.date)}")
-    item.add(" Transferred from {day_and_month(due.date)}")
+    item.add(" Transferred from {as_read_under(due.date, date)}")
   }
 
   if it.service is some(service) {
