@@ -54,6 +54,7 @@
   listed as not due. One that can't be carried out is passed over, as if it weren't there.
 - Under one day in the note, `transfer` lines come after the observances that lost it, in the file's order.
 - In the note, a run of taken days gives both its years if it ends in a later year than it begins.
+- A list's `Transferred from`, and the note's `transferred from`, give the year just when it isn't the new day's.
 - The zone is a region and a city, or `UTC`. `GMT` and `EST` are refused, since they have no summer time.
 - The calendar gives times in UTC, by the time zone rules built into the program. A start that the clocks
   skip is put forward with them, one that comes twice is the first, and the note mentions both.

@@ -5,7 +5,7 @@ import unicode
 import ./agenda { Agenda, Event, Replaced }
 import ./amendments
 import ./clock
-import ./dates { in_words }
+import ./dates { day_and_month, in_words, with_year }
 import ./observances { Placement, Placements }
 import ./schedule { Span }
 import ./parish { Amendment, Label, Parish, Times, Transfer }
@@ -375,8 +375,11 @@ fn describe(parish: Parish, placement: Placement) -> Text {
 }
 
 fn describe_holder(parish: Parish, holder: Placement) -> Text {
-  if not holder.is_transferred() { return describe(parish, holder) }
-  "{describe(parish, holder)}, transferred from {day_and_month(holder.due.date)}"
+  if holder.kept_on is some(day) and holder.is_transferred() {
+    "{describe(parish, holder)}, transferred from {dates.seen_from(holder.due.date, day)}"
+  } else {
+    describe(parish, holder)
+  }
 }
 
 fn describe_service(label: Label, times: Times) -> Text {
@@ -392,10 +395,6 @@ fn describe_change(event: Event) -> Text {
 fn source(parish: Parish, rank: Size, label: Label) -> Text {
   "({parish.ranks[rank].name}, line {label.line})"
 }
-
-fn day_and_month(date: Date) -> Text { "{date.day} {dates.month_name(date.month)}" }
-
-fn with_year(date: Date) -> Text { "{day_and_month(date)} {date.year}" }
 
 spec fn needs_explaining(placement: Placement, year: Span) -> Bool {
   due = placement.due.date

@@ -88,6 +88,14 @@ pub fn month_name(month: time.Month) -> Str { time.month_names[month - 1] }
 pub fn in_words(date: Date) -> Text { "{without_year(date)} {date.year}" }
 
 // As in "Sunday 16 April".
-pub fn without_year(date: Date) -> Text {
-  "{weekday_of(date).title} {date.day} {month_name(date.month)}"
+pub fn without_year(date: Date) -> Text { "{weekday_of(date).title} {day_and_month(date)}" }
+
+pub fn day_and_month(date: Date) -> Text { "{date.day} {month_name(date.month)}" }
+
+// As in "26 December 2026".
+pub fn with_year(date: Date) -> Text { "{day_and_month(date)} {date.year}" }
+
+// For a date that's mentioned under another day, whose year a reader would take it to have.
+pub fn seen_from(date: Date, day: Date) -> Text {
+  if date.year == day.year { day_and_month(date) } else { with_year(date) }
 }

@@ -86,7 +86,7 @@ fn day_section(rows: [Row]) -> Html {
 fn item(parish: Parish, event: Event) -> Html {
   var details = List<Html>()
   if event.transferred_from is some(due) and event.times is none {
-    details.push(" <small>Transferred from {due.day} {dates.month_name(due.month)}</small>")
+    details.push(" <small>Transferred from {dates.seen_from(due, event.date)}</small>")
   }
 
   // The usual place goes without saying, unless "Changed from" names another.
