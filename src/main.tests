@@ -530,6 +530,36 @@ test "a feast that's transferred from another year gives that year" with scenari
   })
 }
 
+test "a run, a namesake, a comment and a place that only look mistaken are published"
+    with scenarios {
+  lines = """
+    service Mass | every Sunday | 10:00 | in Easter + 50 to Easter - 47
+    service Compline | every day | 21:00 | in Easter - 6 to Easter - 1
+    service Sung Mass | on 25 Dec | 10:00
+    service Sung Mass | on 25 Dec + 7 | 11:00 | id octave
+    service Concert | on 18 Dec 2027 | 19:00
+    service Concert | on 8 Jan 2028 | 19:00
+    observance St Anne | on 26 Jul | rank Feast
+      service Said Prayer | 8:00
+    #  service Vespers | 16:00
+    # change this next year
+      service Patronal Mass | 19:30
+    change Mass | on 6 Jun 2027 | at 10 Amble Road
+    """
+
+  with_tool(() => {
+    expect run_under_ranks(lines, 2027) == CommandResult {
+      stdout: """
+        Wrote 2027.ics with 50 events, and 12 monthly lists.
+        2027-clashes.txt explains 0 clashes.
+        Services: 0 cancelled, 1 changed.
+        2027-clashes.txt also lists 1 line that isn't due.
+
+        """,
+    }
+  })
+}
+
 test "the parish's own file is never overwritten" with scenarios {
   with_tool(() => {
     write_file("out/2028.ics", typed)

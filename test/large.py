@@ -17,7 +17,7 @@ def service_name(number):
     return f"{number} " + "x" * (number % 7) + "Bríd, 聖; 🕯\\n" * (number % 11 + 1)
 
 
-def write_calendar(start, more_lines=()):
+def write_calendar(start, more_lines=(), exit_code=0):
     lines = ["parish Large | id large.example | zone Asia/Tokyo", "rank Feast | moves"]
     for number in range(SERVICE_COUNT):
         lines.append(f"service {service_name(number)} | every {WEEKDAYS[number % 7]} | {start}")
@@ -25,7 +25,10 @@ def write_calendar(start, more_lines=()):
         lines.append(f"observance Feast {number} | on 1 Jan | rank Feast")
     with open("parish.txt", "w", encoding="utf-8") as file:
         file.write("\n".join(lines + list(more_lines)))
-    subprocess.run([os.environ["PROGRAM"], "parish.txt", "2028", "--out", "site"], check=True)
+    command = [os.environ["PROGRAM"], "parish.txt", "2028", "--out", "site"]
+    run = subprocess.run(command, stderr=subprocess.PIPE, encoding="utf-8")
+    assert run.returncode == exit_code, run.stderr
+    return run.stderr
 
 
 def unescape(value):
@@ -123,3 +126,17 @@ def transferred(name, start):
 
 write_calendar("18:30", transfers)
 assert read_calendar() == {uid: transferred(*event) for uid, event in after.items()}
+
+
+def namesakes(counted_from):
+    return [
+        f"observance Feast {number} | on 31 Dec {counted_from} + {number + 1} | rank Feast"
+        for number in range(FEAST_COUNT)
+    ]
+
+
+# Every feast has a namesake in a later year, which only shares its identifier if it's counted from
+# this one.
+write_calendar("18:30", namesakes(2029))
+assert read_calendar() == after
+assert write_calendar("18:30", namesakes(2028), exit_code=1).count("| id second") == FEAST_COUNT
