@@ -99,7 +99,19 @@ pub fn not_due(parish: Parish, placements: Placements, events: [Event]) -> List<
     + services.map(it => it.service.label)
     + unused.map(it => label_of(it))
     + of_other_years
-  labels.sorted_by(label => label.line)
+  sorted = labels.sorted_by(label => label.line)
+
+  // Saying where each label came from spares the prover a long search.
+  prove every label in sorted {
+    (any it in feasts { it.label == label })
+      or (any it in services { it.service.label == label })
+      or (any it in unused { label_of(it) == label })
+      or any it in parish.transfers {
+        transfer_label(it) == label and not placements.year.has(it.due)
+      }
+  }
+
+  sorted
 }
 
 fn label_of(amendment: Amendment) -> Label {
