@@ -39,7 +39,8 @@ The files have all been written by then.
 
 The `parish` line comes first, and a rank or a season comes before the lines that use it. Parts after
 the first can be in any order. A line that begins with `#` is a comment. Save the file as UTF-8.
-Easter is the Western one. [examples/st-annes.txt](examples/st-annes.txt) is a whole parish.
+The year is from 1583 to 9990, and Easter is the Western one, in the Gregorian calendar.
+[examples/st-annes.txt](examples/st-annes.txt) is a whole parish.
 
 | Part | Examples |
 |-|-|
