@@ -101,6 +101,12 @@ fn mistakes_in(lines: Str, year: Int) -> List<Text> {
   []
 }
 
+test "the later line is refused, and the message names the later event if both are in the year" {
+  lines = "service Fair | on 1 Jun | 9:00\nservice FAIR | on 1 May | 9:00"
+  expect mistakes_in(lines, 2028)
+    == ["7: a calendar couldn't tell \"Fair\" on 2028-06-01 from the one on line 6"]
+}
+
 test "two events that are four years apart can't share an identifier, and no other year is refused" {
   lines = """
     observance Jubilee | every day | in 2 Jan 2027 to 31 Dec 2027 | rank Principal

@@ -560,6 +560,154 @@ test "a run, a namesake, a comment and a place that only look mistaken are publi
   })
 }
 
+test "the command counts overlaps and starts that the clocks skip or repeat as clashes"
+    with scenarios {
+  lines = """
+    service Watch | every Sunday | 1:30
+    service Tea | on 1 May | 10:00
+    service Talk | on 1 May | 10:15
+    """
+
+  // Tea has no typed end, so the Talk isn't seen to overlap it.
+  with_tool(() => {
+    expect run_under_ranks(lines, 2027) == CommandResult {
+      stdout: "Wrote 2027.ics with 54 events, and 12 monthly lists.\n2027-clashes.txt explains 2 clashes.\n",
+    }
+  })
+}
+
+test "last year's change can make an overlap on 1 January, and still isn't due" with scenarios {
+  lines = """
+    service Watchnight | on 31 Dec | 22:00-23:45
+    service Mass | on 1 Jan | 0:30
+    change Watchnight | on 31 Dec 2027 | 23:00-00:45
+    """
+
+  with_tool(() => {
+    expect run_under_ranks(lines, 2028) == CommandResult {
+      stdout: """
+        Wrote 2028.ics with 2 events, and 12 monthly lists.
+        2028-clashes.txt explains 1 clash.
+        2028-clashes.txt also lists 1 line that isn't due.
+
+        """,
+    }
+  })
+}
+
+test "a transfer line can't have the day that a clash gives to an equal" with scenarios {
+  lines = """
+    observance Dedication | on 1 May | rank Great
+    observance St Philip | on 1 May | rank Feast
+    observance St Anne | on 26 Jul | rank Feast
+    transfer St Anne | on 26 Jul 2027 | to 2 May 2027
+    """
+
+  with_tool(() => {
+    expect first_mistake(lines, 2027)
+      .starts_with(`line 8: Sunday 2 May 2027 is taken by "St Philip"`)
+  })
+}
+
+test "two feasts swap days, and the list doesn't say that an unlisted one was transferred"
+    with scenarios {
+  lines = """
+    service Mass | every Sunday | 10:00 | rank Sunday
+    observance St James | on 25 Jul | rank Feast
+    observance St Anne | on 26 Jul | rank Feast | unlisted
+      service Patronal Mass | 10:30
+    transfer St Anne | on 26 Jul 2027 | to 25 Jul 2027
+    transfer St James | on 25 Jul 2027 | to 26 Jul 2027
+    """
+
+  with_tool(() => {
+    expect run_under_ranks(lines, 2027) == CommandResult {
+      stdout: "Wrote 2027.ics with 53 events, and 12 monthly lists.\n2027-clashes.txt explains 3 clashes.\n",
+    }
+
+    expect readers.read_page(read_file("out/2027-07.html") else "").last_items(2)
+      == ["2027-07-25 10:30 Patronal Mass", "2027-07-26 St James Transferred from 25 July"]
+  })
+}
+
+test "every kind of line that isn't due is listed, in the file's order" with scenarios {
+  lines = """
+    transfer St Oswald | on 29 Feb 2028 | to 1 Mar 2028
+    service Mass | every Sunday | 10:00
+    cancel Mas | in 26 Dec 2027 to 2 Jan 2028
+    observance St Oswald | on 29 Feb | rank Feast
+    change Mass | on 5 Mar 2028 | 11:00
+    service Confirmation | on 17 Jun 2028 | 15:00
+    change Mass | on 14 Mar 2027 | at 11 a.m.
+    """
+
+  with_tool(() => {
+    expect run_under_ranks(lines, 2027) == CommandResult {
+      stdout: """
+        Wrote 2027.ics with 52 events, and 12 monthly lists.
+        2027-clashes.txt explains 0 clashes.
+        Services: 0 cancelled, 1 changed.
+        2027-clashes.txt also lists 5 lines that aren't due.
+
+        """,
+    }
+
+    expect lines_starting("", "out/2027-clashes.txt").last_items(6).join("\n") == """
+      Not due in 2027
+      - transfer St Oswald (line 5)
+      - cancel Mas (line 7)
+      - St Oswald (line 8)
+      - change Mass (line 9)
+      - Confirmation (line 10)
+      """
+  })
+}
+
+test "a season, a run across the new year and one that Easter cuts short each give their days"
+    with scenarios {
+  lines = """
+    season Summer | from 1 Jun to 31 Aug
+    service Healing | every first and third Friday of the month | 19:00 | except Summer
+    service Crib Prayers | every day | 12:00 | in 25 Dec to 6 Jan
+    service Compline | every day | 21:00 | in 9 Feb to Easter - 47
+    """
+
+  with_tool(() => {
+    expect run_under_ranks(lines, 2027) == CommandResult {
+      stdout: "Wrote 2027.ics with 32 events, and 12 monthly lists.\n2027-clashes.txt explains 0 clashes.\n",
+    }
+  })
+}
+
+test "last year's transfer line is passed over if an earlier one for its feast and day fails"
+    with scenarios {
+  lines = """
+    observance Christmas Day | on 25 Dec | rank Great
+    observance Year's End | on 31 Dec | rank Great
+    observance St Sylvester | on 31 Dec | rank Feast
+    transfer St Sylvester | on 31 Dec 2027 | to 25 Dec 2027
+    transfer St Sylvester | on 31 Dec 2027 | to 30 Dec 2027
+    """
+
+  with_tool(() => {
+    expect run_under_ranks(lines, 2028) == CommandResult {
+      stdout: """
+        Wrote 2028.ics with 3 events, and 12 monthly lists.
+        2028-clashes.txt explains 2 clashes.
+        2028-clashes.txt also lists 2 lines that aren't due.
+
+        """,
+    }
+  })
+}
+
+test "a year in which no line is due is refused" with scenarios {
+  with_tool(() => {
+    expect first_mistake("observance St Oswald | on 29 Feb | rank Feast", 2027)
+      == "there are no events in 2027, so nothing was written"
+  })
+}
+
 test "the parish's own file is never overwritten" with scenarios {
   with_tool(() => {
     write_file("out/2028.ics", typed)

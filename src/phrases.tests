@@ -67,6 +67,11 @@ test "a date can't be counted for more than a year" {
   expect date_of(phrase).contains("counts more than 365 days")
 }
 
+test "the search for a weekday can take a date past the limit of 365 days" {
+  rule = read_date("53rd Sunday after 3 Jan 2027")
+  expect rule.for_year(2027) == Date { year: 2028, month: 1, day: 9 }
+}
+
 test "a season has two ends, or is one day" {
   expect read_season("1 Jun TO Easter") == Season.new(read_date("1 Jun"), read_date("Easter"))
   expect read_season("29 Feb") == Season.new(read_date("29 Feb"), read_date("29 Feb"))
@@ -84,6 +89,11 @@ test "a season that could last a few days or a whole year is refused" {
 test "a run of days with a dash isn't taken for a count backward" {
   expect read_season(each("Dec 17-23", "August 1 – 7")) fails Mistake { .. }
   expect date_of("Dec 24-25").contains("could be read two ways")
+}
+
+test "a dash after a month or a year counts backward" {
+  expect date_of("24 Dec-26") == "2028-11-28"
+  expect date_of("Dec 17 2028-23") == "2028-11-24"
 }
 
 type DayOfAnyMonth = Int where 1 <= it <= 28
