@@ -1,3 +1,4 @@
+import ./parish { Times }
 import ./samples { parish_with }
 
 fn agenda_of(lines: Str, year: Int = 2028) -> Agenda {

@@ -1,8 +1,9 @@
 // Applies the `cancel` and `change` lines to a year whose clashes are settled.
 import time { Date }
 import unicode
-import ./agenda { Agenda, Amended, Event, are_in_order_of_date }
+import ./agenda { Agenda, are_in_order_of_date }
 import ./dates { in_words }
+import ./event { Amended, Event }
 import ./observances { Placements }
 import ./parish { Amendment, Parish }
 import ./parish_file { LineMistake, Mistakes }

@@ -2,13 +2,14 @@
 // due.
 import time { Date }
 import unicode
-import ./agenda { Agenda, Event, Replaced }
+import ./agenda { Agenda, Replaced }
 import ./amendments
 import ./clock
 import ./dates { day_and_month, in_words, with_year }
+import ./event { Event }
 import ./observances { Placement, Placements }
-import ./schedule { Span }
 import ./parish { Amendment, Label, Parish, Times, Transfer }
+import ./schedule { Span }
 
 pub data Clash { date: Date, lines: List<Text> }
 

@@ -1,10 +1,10 @@
 // Writes events as an iCalendar file (RFC 5545).
 import time { Date }
 import zone
-import ./agenda { Event }
 import ./clock
 import ./content_line { Name, Property }
 import ./dates
+import ./event { Event }
 import ./parish { Parish }
 
 // `now` stamps every event, which is how a calendar knows that it has a newer version of one.

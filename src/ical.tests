@@ -1,3 +1,4 @@
+import ./agenda
 import ./observances
 import ./samples
 

@@ -1,8 +1,8 @@
 // A month's list of observances and services, as a page for the website.
 import markup
 import time { Date, YearMonth }
-import ./agenda { Amended, Event }
 import ./dates
+import ./event { Amended, Event }
 import ./parish { Parish, Times }
 
 const style: Html = embed "month_style.html"

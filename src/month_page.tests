@@ -1,3 +1,4 @@
+import ./agenda
 import ./amendments
 import ./observances
 import ./readers
