@@ -1,14 +1,12 @@
 // Lists what happens in a year, once its observances have their days.
-import sha256
 import time { Date }
 import unicode
-import uuid { Uuid }
 import ./dates
 import ./event { Event }
+import ./identifiers { have_distinct_ids, identify }
 import ./observances { Placement, Placements }
 import ./parish { Label, Parish, ScheduledService, Service }
-import ./parish_file { LineMistake, Mistakes }
-import ./schedule { Occurrence, Schedule, Span, whole_years }
+import ./schedule { Occurrence, Span }
 
 // A service that gave way to the services of the observance that has its day.
 pub data Replaced { date: Date, service: Service, rank: Size }
@@ -65,7 +63,7 @@ pub fn draw_up(parish: Parish, placements: Placements) -> Agenda {
 
   events.sort_by(event => event.order())
   replaced.sort_by(it => (it.date, it.service.times.start))
-  check_ids(events, events_elsewhere(parish, placements))
+  identifiers.check(parish, placements, events)
   Agenda { events, replaced }
 }
 
@@ -129,7 +127,7 @@ fn observance_events(parish: Parish, placement: Placement, date: Date) -> List<E
   })
 
   if observance.is_listed {
-    id = identify(parish.id, observance.label.id, "", placement.due)
+    id = identifiers.of_observance(parish, observance.label, placement.due)
     transferred_from = unless_same(placement.due.date, date)
     events.push(Event { id, label: observance.label, date, transferred_from })
   }
@@ -144,8 +142,10 @@ fn service_event(
   due: Occurrence,
   date: Date,
 ) -> Event {
+  claim result.id == identifiers.of_service(parish, service, observance, due)
+
   Event {
-    id: identify(parish.id, observance?.id else "", service.label.id, due),
+    id: identifiers.of_service(parish, service, observance, due),
     label: service.label,
     date,
     times: service.times,
@@ -157,43 +157,6 @@ fn service_event(
 
 fn unless_same(due: Date, kept_on: Date) -> Date? {
   if due == kept_on { none } else { due }
-}
-
-// Subscribers' calendars hold these, so any change to the recipe gives them duplicates. Something
-// that happens once a year is known by its year, so that its date can be corrected too. No id holds
-// a line break, so the parts can't run together.
-fn identify(parish_id: Str, observance_id: Str, service_id: Str, due: Occurrence) -> Uuid {
-  occasion = if due.counted_from is some(year) { "{year}" } else { "{due.date}" }
-  uuid.of_version(8, sha256.sha256("{parish_id}\n{observance_id}\n{service_id}\n{occasion}"))
-}
-
-// A service keeps its identifier when its times, place, note or line change, or it's transferred.
-pub proof fn corrections_keep_the_id(
-  parish: Parish,
-  typed: Service,
-  corrected: Service,
-  observance: Label?,
-  due: Occurrence,
-  first_date: Date,
-  second_date: Date,
-) {
-  require corrected.label.id == typed.label.id
-  claim service_event(parish, typed, observance, due, first_date).id
-    == service_event(parish, corrected, observance, due, second_date).id
-}
-
-// Besides the ids, an identifier depends only on the year of an `on` line, or the day of an
-// `every`.
-pub proof fn a_corrected_date_keeps_the_id(
-  parish_id: Str,
-  observance_id: Str,
-  service_id: Str,
-  typed: Occurrence,
-  corrected: Occurrence,
-) {
-  require typed.counted_from is not none, corrected.counted_from == typed.counted_from
-  claim identify(parish_id, observance_id, service_id, typed)
-    == identify(parish_id, observance_id, service_id, corrected)
 }
 
 // Nothing is listed as transferred to a day on which a line of equal or higher rank is due, unless
@@ -219,84 +182,6 @@ pub proof fn transfers_displace_no_equal(parish: Parish, year: dates.Year) {
   }
 }
 
-// Includes every event that another year's calendar could hold with an identifier of this year's.
-// Those years aren't all settled, so a line counts when it's due in one, whatever it would lose to.
-fn events_elsewhere(parish: Parish, placements: Placements) -> List<Event> {
-  year = placements.year
-  var line_counts = Map<Text, Int>(), events = List<Event>()
-  for it in parish.observances { line_counts.increment(it.label.id) }
-  for it in parish.services { line_counts.increment(it.service.label.id) }
-
-  for observance in parish.observances {
-    if line_counts.get(observance.label.id) == 1 { continue }
-    for due in due_elsewhere(observance.schedule, year) {
-      placement = Placement { observance, due, kept_on: due.date }
-      events.append(observance_events(parish, placement, due.date))
-    }
-  }
-
-  for placement in placements.all {
-    if year.has(placement.due.date) and placement.kept_on is some(date) and not year.has(date) {
-      events.append(observance_events(parish, placement, date))
-    }
-  }
-
-  // A service on an `every` line is known by its day, and never leaves that day's year.
-  for it in parish.services {
-    if line_counts.get(it.service.label.id) == 1 or it.schedule.days is not :yearly(_) { continue }
-    for due in due_elsewhere(it.schedule, year) {
-      events.push(service_event(parish, it.service, none, due, due.date))
-    }
-  }
-
-  events
-}
-
-// A year's events were due in it or in the year before. An `on` line is due from one year before
-// the year that it's known by to two years after, so two of them can be three years further apart.
-fn due_elsewhere(schedule: Schedule, year: Span) -> List<Occurrence> {
-  reach = if schedule.days is :yearly(_) { 3 } else { 0 }
-  years = whole_years(year.first.year - 1 - reach, year.last.year + reach)
-  schedule.occurrences(years).filter(due => not year.has(due.date))
-}
-
-// Two lines of one name are refused and not numbered, since a number would change with their order.
-fn check_ids(events: [Event], elsewhere: [Event]) {
-  claim if succeeds { have_distinct_ids(events) }
-
-  var firsts = Map<Uuid, Size>(), mistakes = Map<Int, Text>()
-  for at, event in events {
-    invariant every earlier in events[..at] { firsts.has(earlier.id) }
-    invariant if mistakes.is_empty() { have_distinct_ids(events[..at]) }
-
-    if firsts.get(event.id) is some(first) {
-      ask_for_id(edit mistakes, event, events[first].label.line)
-    } else {
-      firsts[event.id] = at
-    }
-  }
-
-  // If the line is the same, so is the event, which a clash has carried into this year.
-  for other in elsewhere {
-    event = events[firsts.get(other.id) else continue]
-    if event.label.line > other.label.line { ask_for_id(edit mistakes, event, other.label.line) }
-    if other.label.line > event.label.line { ask_for_id(edit mistakes, other, event.label.line) }
-  }
-
-  if not mistakes.is_empty() {
-    lines = mistakes.map((line, message) => LineMistake { line, message })
-    fail Mistakes { lines: lines.sorted_by(mistake => mistake.line) }
-  }
-}
-
-// The later of the two lines is the one to mend.
-fn ask_for_id(edit mistakes: Map<Int, Text>, event: Event, other_line: Int) {
-  line = max(other_line, event.label.line)
-  if not mistakes.has(line) {
-    mistakes[line] = "a calendar couldn't tell \"{event.label.name}\" on {event.date} from the one on line {min(other_line, event.label.line)}, so give this line an id of its own, as in | id second"
-  }
-}
-
 spec fn is_asked_away(parish: Parish, observance: parish.Observance, date: Date) -> Bool {
   any line in parish.transfers {
     line.due == date and unicode.name_key(line.name) == unicode.name_key(observance.label.name)
@@ -306,12 +191,6 @@ spec fn is_asked_away(parish: Parish, observance: parish.Observance, date: Date)
 pub spec fn are_in_order_of_date(events: [Event]) -> Bool {
   every j in 0..events.size {
     every i in 0..j { events[i].date <= events[j].date }
-  }
-}
-
-spec fn have_distinct_ids(events: [Event]) -> Bool {
-  every j in 0..events.size {
-    every i in 0..j { events[i].id != events[j].id }
   }
 }
 

@@ -1,3 +1,4 @@
+import uuid { Uuid }
 import ./parish { Times }
 import ./samples { parish_with }
 
