@@ -1,14 +1,9 @@
 import uuid { Uuid }
 import ./parish { Times }
-import ./samples { parish_with }
-
-fn agenda_of(lines: Str, year: Int = 2028) -> Agenda {
-  parish = parish_with(lines)
-  draw_up(parish, observances.place(parish, year))
-}
+import ./samples { agenda_of, file_with }
 
 fn events_on(date: Str, lines: Str) -> Text {
-  events = agenda_of(lines).events.filter(event => "{event.date}" == date)
+  events = agenda_of(file_with(lines), 2028).events.filter(event => "{event.date}" == date)
   shown = events.map(event => {
     if event.times is some(times) { "{times} {event.label.name}" } else { event.label.name }
   })
@@ -17,7 +12,7 @@ fn events_on(date: Str, lines: Str) -> Text {
 }
 
 fn ids(lines: Str, year: Int = 2028) -> List<Uuid> {
-  agenda_of(lines, year).events.map(event => event.id)
+  agenda_of(file_with(lines), year).events.map(event => event.id)
 }
 
 // 1 October 2028 is a Sunday.
@@ -30,7 +25,8 @@ test "a higher observance's own services replace the ranked ones, and leave the 
   feast = "observance Dedication | on 1 Oct | rank Festival\n  service High Mass | 11:00"
   expect events_on("2028-10-01", "{sundays}\n{feast}")
     == "Dedication, 11:00 High Mass, 18:00 Evensong"
-  expect agenda_of("{sundays}\n{feast}").replaced.map(it => "{it.date}") == ["2028-10-01"]
+  expect agenda_of(file_with("{sundays}\n{feast}"), 2028).replaced.map(it => "{it.date}")
+    == ["2028-10-01"]
 }
 
 test "an equal or a lower observance replaces no service" {
@@ -72,7 +68,8 @@ fn masses(early: Times, late: Times, is_swapped: Bool) -> List<(Date, Text, Uuid
   ]
 
   if is_swapped { lines.reverse() }
-  events = agenda_of(lines.join("\n")).events.map(it => (it.date, it.label.id, it.id))
+  events =
+    agenda_of(file_with(lines.join("\n")), 2028).events.map(it => (it.date, it.label.id, it.id))
   events.sorted_by(it => (it.0, it.1))
 }
 
@@ -86,7 +83,7 @@ test "identifiers outlast any change of times, and of the order of lines" (
 }
 
 test "two lines that would share an identifier are refused" {
-  _ = agenda_of("{sundays}\nservice MASS | every day | 8:00") catch e {
+  _ = agenda_of(file_with("{sundays}\nservice MASS | every day | 8:00"), 2028) catch e {
     expect e.lines.map(it => it.line) == [8]
     expect e.lines[0].message.contains("on 2028-01-02 from the one on line 7")
     return
@@ -96,7 +93,7 @@ test "two lines that would share an identifier are refused" {
 }
 
 fn mistakes_in(lines: Str, year: Int) -> List<Text> {
-  _ = agenda_of(lines, year) catch e {
+  _ = agenda_of(file_with(lines), year) catch e {
     return e.lines.map(it => "{it.line}: {it.message.cut(',').0}")
   }
 

@@ -1,20 +1,18 @@
-import ./samples
-
-fn amended(lines: Str, year: dates.Year = 2027) -> List<Event> {
-  parish = parish_file.read("{samples.st_annes}\n{lines}")
-  placements = observances.place(parish, year)
-  apply(parish, placements.year, agenda.draw_up(parish, placements)).events
-}
+import ./samples { agenda_of, st_annes }
 
 fn services_on(date: Str, lines: Str) -> List<Text> {
-  amended(lines).filter(event => "{event.date}" == date).filter_map(event => {
+  events = agenda_of("{st_annes}\n{lines}", 2027).events
+  events.filter(event => "{event.date}" == date).filter_map(event => {
     source = if event.amended is some(it) { " by {it.by.line}" } else { "" }
     "{try event.times} {event.label.name}, {event.place else ""}{source}"
   })
 }
 
 fn mistakes_in(lines: Str, year: dates.Year = 2027) -> List<Text> {
-  _ = amended(lines, year) catch e { return e.lines.map(it => "{it.line}: {it.message}") }
+  _ = agenda_of("{st_annes}\n{lines}", year) catch e {
+    return e.lines.map(it => "{it.line}: {it.message}")
+  }
+
   []
 }
 
@@ -34,7 +32,7 @@ test "a change keeps what it doesn't give, and the day is put in order again" {
 }
 
 test "a run includes both its ends" {
-  events = amended("cancel Evensong | in 1 Aug 2027 to 15 Aug 2027")
+  events = agenda_of("{st_annes}\ncancel Evensong | in 1 Aug 2027 to 15 Aug 2027", 2027).events
   expect events.filter(it => it.amended is not none).map(it => "{it.date.day}").join(" ")
     == "1 8 15"
 }

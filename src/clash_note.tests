@@ -1,11 +1,11 @@
 import time
+import ./outputs
 import ./readers
 import ./samples { parish_with }
 
 fn note_for(year: dates.Year, lines: Str) -> Text {
   parish = parish_with(lines)
-  placements = observances.place(parish, year)
-  planned = amendments.apply(parish, placements.year, agenda.draw_up(parish, placements))
+  outputs.Plan { placements, agenda: planned } = outputs.plan(parish, year)
   clashes = find(parish, placements, planned)
   absent = not_due(parish, placements, planned.events)
   render(parish, year, clashes, changes(planned.events), absent).trim_end()

@@ -1,17 +1,17 @@
-import ./agenda
-import ./observances
+import ./outputs
+import ./readers
 import ./samples
 
 // The identifiers were worked out apart from this code. If they change, every subscriber gets
 // duplicates.
 test "a whole calendar" {
-  parish = samples.parish_with("""
+  typed = samples.file_with("""
     observance Great | on 31 Jul | rank Principal | unlisted
     observance Joachim, Anne | on 31 Jul | rank Festival
       service Mass | 19:00-20:15 | at Hall; side door | note Tae is cáca milis sa halla i ndiaidh an Aifrinn
     """)
-  events = agenda.draw_up(parish, observances.place(parish, 2028)).events
-  expect render(parish, 2028, events, Moment.from_seconds(1_828_000_000)).split_text("\r\n") == [
+  made = outputs.make(typed, 2028, Moment.from_seconds(1_828_000_000))
+  expect readers.contents_of(made, "2028.ics").split_text("\r\n") == [
     "BEGIN:VCALENDAR",
     "VERSION:2.0",
     "PRODID:-//Parish Year Calendar Writer//EN",

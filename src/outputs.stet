@@ -1,12 +1,13 @@
 // Turns the text of a parish's file into all that's published for a year. It uses no ports.
 import time
-import ./agenda
+import ./agenda { Agenda }
 import ./amendments
 import ./clash_note
 import ./dates
 import ./ical
 import ./month_page
-import ./observances
+import ./observances { Placements }
+import ./parish { Parish }
 import ./parish_file
 
 pub data OutputFile { name: Text, contents: Text }
@@ -38,15 +39,7 @@ pub fn make(typed: [u8], year: dates.Year, now: Moment) -> Outputs {
   }
 
   parish = parish_file.read(typed)
-  placements = observances.place(parish, year)
-  if observances.too_full(parish, placements) is some(waiting) {
-    fail parish_file.one_mistake(
-      waiting.line,
-      "{year} is too full for its transfers: every day ends with an observance waiting for a free day, and \"{waiting.name}\" is still waiting on 31 December",
-    )
-  }
-
-  planned = amendments.apply(parish, placements.year, agenda.draw_up(parish, placements))
+  Plan { placements, agenda: planned } = plan(parish, year)
   if planned.events.is_empty() { fail EmptyYear {} }
   clashes = clash_note.find(parish, placements, planned)
   changes = clash_note.changes(planned.events)
@@ -84,4 +77,20 @@ pub fn make(typed: [u8], year: dates.Year, now: Moment) -> Outputs {
   }
 
   Outputs { files, summary }
+}
+
+pub data Plan { placements: Placements, agenda: Agenda }
+
+// Settles the year's clashes, lists its events, and applies the `cancel` and `change` lines.
+pub fn plan(parish: Parish, year: dates.Year) -> Plan {
+  placements = observances.place(parish, year)
+  if observances.too_full(parish, placements) is some(waiting) {
+    fail parish_file.one_mistake(
+      waiting.line,
+      "{year} is too full for its transfers: every day ends with an observance waiting for a free day, and \"{waiting.name}\" is still waiting on 31 December",
+    )
+  }
+
+  amended = amendments.apply(parish, placements.year, agenda.draw_up(parish, placements))
+  Plan { placements, agenda: amended }
 }

@@ -56,7 +56,7 @@ test "every kind of typed text reads back from the calendar and the monthly list
 }
 
 fn entries_for(lines: Str) -> List<readers.Entry> {
-  made = make("{samples.heading}\n{lines}", 2028, Moment.epoch())
+  made = make(samples.file_with(lines), 2028, Moment.epoch())
   read_calendar(contents_of(made, "2028.ics")).entries
 }
 
@@ -80,7 +80,7 @@ test "readers are told of a transfer line's move, and the events keep their iden
     "20280723T080000Z Anne\nTransferred from Wednesday 26 July 2028",
   ]
 
-  made = make("{samples.heading}\n{typed}", 2028, Moment.epoch())
+  made = make(samples.file_with(typed), 2028, Moment.epoch())
   expect read_page(contents_of(made, "2028-07.html"))
     == ["2028-07-23 Anne Transferred from 26 July", "2028-07-23 09:00 Mass"]
 }
@@ -170,17 +170,6 @@ fn kept_feasts(feasts: [Feast]) -> Map<Int, Size> {
   kept
 }
 
-// Each event as the day of its month and its name, such as "03 Feast 1".
-fn listed_in(calendar: Str) -> List<Text> {
-  var listed = List<Text>(), day = ""
-  for line in calendar.lines() {
-    if line.starts_with("DTSTART") { day = (line.cut(':').1 else panic("it has a value"))[6..8] }
-    if line.strip_prefix("SUMMARY:") is some(name) { listed.push("{day} {name}") }
-  }
-
-  listed
-}
-
 test "the calendar matches a model, and the note explains all that's missing or moved" (
   feasts: Feasts,
   daily_rank: SampleRank,
@@ -208,10 +197,11 @@ test "the calendar matches a model, and the note explains all that's missing or 
       if feasts[i].has_service { names.push("Mass {i}") }
     }
 
-    expected.append(names.map(name => "{day.zero_pad(2)} {name}"))
+    expected.append(names.map(name => "202805{day.zero_pad(2)} {name}"))
   }
 
-  expect listed_in(contents_of(made, "2028.ics")) == expected
+  listed = read_calendar(contents_of(made, "2028.ics")).entries
+  expect listed.map(it => "{it.start[..8]} {it.name}") == expected
   expect contents_of(made, "2028-05.html").count("<li ") == expected.size
   expect note.count("- Daily at 09:00") == replaced_count
 
@@ -430,7 +420,7 @@ fn Namesake.typed(self, id: Str, note: Str) -> Text {
 
 // The identifiers in a year's calendar, of the events whose note ends with `note`.
 fn ids_in(lines: Str, year: dates.Year, note: Str = "") -> List<Text> {
-  made = make("{samples.heading}\n{lines}", year, Moment.epoch()) catch EmptyYear(_) { return [] }
+  made = make(samples.file_with(lines), year, Moment.epoch()) catch EmptyYear(_) { return [] }
   entries = read_calendar(contents_of(made, "{year}.ics")).entries
   entries
     .filter(it => it.name == "Twin" and (it.description else "").ends_with(note))
@@ -475,7 +465,7 @@ test "a year is refused if an event of any year would share an identifier with o
   lines = typed_namesakes(namesakes, taken, _ => "twin")
   for year in 2027..=2028 {
     own = published.filter(it => it.year == year)
-    is_refused = not refused_lines("{samples.heading}\n{lines}", year).is_empty()
+    is_refused = not refused_lines(samples.file_with(lines), year).is_empty()
     if own.any(it => published.any(other => other.id == it.id and other != it)) {
       expect is_refused
     } else if is_refused {

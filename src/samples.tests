@@ -1,4 +1,7 @@
 // Helpers that the tests of several modules share.
+import ./agenda { Agenda }
+import ./dates
+import ./outputs
 import ./parish { Parish }
 import ./parish_file
 
@@ -11,7 +14,9 @@ pub const heading = """
   rank Memorial
   """
 
-pub fn parish_with(lines: Str) -> Parish { parish_file.read("{heading}\n{lines}") }
+pub fn file_with(lines: Str) -> Text { "{heading}\n{lines}" }
+
+pub fn parish_with(lines: Str) -> Parish { parish_file.read(file_with(lines)) }
 
 // Twelve lines. In 2027 Easter is 28 March, and the Annunciation is transferred to the 29th.
 pub const st_annes = """
@@ -28,3 +33,8 @@ pub const st_annes = """
   observance The Annunciation | on 25 Mar | rank Feast
     service Sung Eucharist | 19:30
   """
+
+pub fn agenda_of(typed: Str, year: dates.Year) -> Agenda {
+  parish = parish_file.read(typed)
+  outputs.plan(parish, year).agenda
+}
