@@ -1,6 +1,6 @@
 import uuid { Uuid }
 import ./parish { Times }
-import ./samples { agenda_of, file_with }
+import ./samples { agenda_of, file_with, mistakes_in }
 
 fn events_on(date: Str, lines: Str) -> Text {
   events = agenda_of(file_with(lines), 2028).events.filter(event => "{event.date}" == date)
@@ -82,28 +82,17 @@ test "identifiers outlast any change of times, and of the order of lines" (
     == masses(Times { start: 480 }, Times { start: 600, end: 660 }, false)
 }
 
+const needs_an_id = "so give this line an id of its own, as in | id second"
+
 test "two lines that would share an identifier are refused" {
-  _ = agenda_of(file_with("{sundays}\nservice MASS | every day | 8:00"), 2028) catch e {
-    expect e.lines.map(it => it.line) == [8]
-    expect e.lines[0].message.contains("on 2028-01-02 from the one on line 7")
-    return
-  }
-
-  expect false
-}
-
-fn mistakes_in(lines: Str, year: Int) -> List<Text> {
-  _ = agenda_of(file_with(lines), year) catch e {
-    return e.lines.map(it => "{it.line}: {it.message.cut(',').0}")
-  }
-
-  []
+  expect mistakes_in(file_with("{sundays}\nservice MASS | every day | 8:00"), 2028)
+    == ["8: a calendar couldn't tell \"Mass\" on 2028-01-02 from the one on line 7, {needs_an_id}"]
 }
 
 test "the later line is refused, and the message names the later event if both are in the year" {
   lines = "service Fair | on 1 Jun | 9:00\nservice FAIR | on 1 May | 9:00"
-  expect mistakes_in(lines, 2028)
-    == ["7: a calendar couldn't tell \"Fair\" on 2028-06-01 from the one on line 6"]
+  expect mistakes_in(file_with(lines), 2028)
+    == ["7: a calendar couldn't tell \"Fair\" on 2028-06-01 from the one on line 6, {needs_an_id}"]
 }
 
 test "two events that are four years apart can't share an identifier, and no other year is refused" {
@@ -114,9 +103,11 @@ test "two events that are four years apart can't share an identifier, and no oth
     """
 
   (year, date) = each((2024, "2027-01-03"), (2028, "2028-01-01"))
-  expect mistakes_in(lines, year)
-    == ["8: a calendar couldn't tell \"Twin\" on {date} from the one on line 7"]
-  for other in [2023, 2025, 2026, 2027, 2029] { expect mistakes_in(lines, other).is_empty() }
+  expect mistakes_in(file_with(lines), year)
+    == ["8: a calendar couldn't tell \"Twin\" on {date} from the one on line 7, {needs_an_id}"]
+  for other in [2023, 2025, 2026, 2027, 2029] {
+    expect mistakes_in(file_with(lines), other).is_empty()
+  }
 }
 
 test "nor can two on every lines, when a clash carries one over the new year" {
@@ -128,9 +119,9 @@ test "nor can two on every lines, when a clash carries one over the new year" {
     """
 
   year = each(2027, 2028)
-  expect mistakes_in(lines, year)
-    == ["9: a calendar couldn't tell \"Mass\" on 2028-01-01 from the one on line 7"]
-  expect mistakes_in(lines.replace("Mass | 10:00", "Vespers | 18:00"), year).is_empty()
+  expect mistakes_in(file_with(lines), year)
+    == ["9: a calendar couldn't tell \"Mass\" on 2028-01-01 from the one on line 7, {needs_an_id}"]
+  expect mistakes_in(file_with(lines).replace("Mass | 10:00", "Vespers | 18:00"), year).is_empty()
 }
 
 test "a namesake that's dropped in the same year needs no id" {
@@ -150,7 +141,7 @@ test "looking for namesakes in the first and last years causes no panic" {
     service Twin | on 1 Jan - 365 | 9:00 | in Late, Wide
     """
 
-  expect mistakes_in(lines, each(1583, 9990)).size == 1
+  expect mistakes_in(file_with(lines), each(1583, 9990)).size == 1
 }
 
 test "one name can have different times in different seasons" {

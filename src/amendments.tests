@@ -1,4 +1,4 @@
-import ./samples { agenda_of, st_annes }
+import ./samples { agenda_of, mistakes_in, st_annes }
 
 fn services_on(date: Str, lines: Str) -> List<Text> {
   events = agenda_of("{st_annes}\n{lines}", 2027).events
@@ -6,14 +6,6 @@ fn services_on(date: Str, lines: Str) -> List<Text> {
     source = if event.amended is some(it) { " by {it.by.line}" } else { "" }
     "{try event.times} {event.label.name}, {event.place else ""}{source}"
   })
-}
-
-fn mistakes_in(lines: Str, year: dates.Year = 2027) -> List<Text> {
-  _ = agenda_of("{st_annes}\n{lines}", year) catch e {
-    return e.lines.map(it => "{it.line}: {it.message}")
-  }
-
-  []
 }
 
 test "a change keeps what it doesn't give, and the day is put in order again" {
@@ -64,22 +56,27 @@ test "a service can move to a day whose observance would replace it, and the rep
 }
 
 test "a line that matches two services on one day is refused" {
-  expect mistakes_in("cancel Mass | in 28 Mar 2027 to 4 Apr 2027") == [
+  expect mistakes_in("{st_annes}\ncancel Mass | in 28 Mar 2027 to 4 Apr 2027", 2027) == [
     `13: it matches both "Mass" (line 5) and "Mass" (line 6) on Sunday 4 April 2027, so choose one by its start or its id, as in | usually 10:30 or | id early`,
   ]
 }
 
 test "a line that matches two is told so, even if an earlier line has one of them" {
   lines = "cancel Mass | on 7 Mar 2027 | id early\nchange Mass | on 7 Mar 2027 | 11:00"
-  expect mistakes_in(lines) is [mistake] and mistake.starts_with("14: it matches both")
+  expect mistakes_in("{st_annes}\n{lines}", 2027) is [mistake]
+    and mistake.starts_with("14: it matches both")
 }
 
 test "each later line that touches the same service on the same day is refused" {
-  expect mistakes_in("""
-    cancel Evensong | on 15 Aug 2027
-    change Evensong | in 1 Aug 2027 to 29 Aug 2027 | at the Hall
-    change Evensong | on 29 Aug 2027 | 17:00
-    """)
+  expect mistakes_in(
+    """
+      {st_annes}
+      cancel Evensong | on 15 Aug 2027
+      change Evensong | in 1 Aug 2027 to 29 Aug 2027 | at the Hall
+      change Evensong | on 29 Aug 2027 | 17:00
+      """,
+    2027,
+  )
     == [
       `14: "Evensong" on Sunday 15 August 2027 is already cancelled by line 13`,
       `15: "Evensong" on Sunday 29 August 2027 is already changed by line 14`,
@@ -87,13 +84,17 @@ test "each later line that touches the same service on the same day is refused" 
 }
 
 test "a line that touches nothing is refused, if all its days are in the year" {
-  expect mistakes_in("""
-    cancel Sung Eucharist | on 25 Mar 2027
-    cancel Easter Day | on 28 Mar 2027
-    cancel Mass | in 1 Jan 2027 to 31 Dec 2027 | usually 8:00 | id Mass
-    cancel Vespers | in 31 Dec 2026 to 31 Dec 2027
-    cancel Vespers | in 1 Jan 2027 to 1 Jan 2028
-    """)
+  expect mistakes_in(
+    """
+      {st_annes}
+      cancel Sung Eucharist | on 25 Mar 2027
+      cancel Easter Day | on 28 Mar 2027
+      cancel Mass | in 1 Jan 2027 to 31 Dec 2027 | usually 8:00 | id Mass
+      cancel Vespers | in 31 Dec 2026 to 31 Dec 2027
+      cancel Vespers | in 1 Jan 2027 to 1 Jan 2028
+      """,
+    2027,
+  )
     == [
       `13: no service called "Sung Eucharist" is held on Thursday 25 March 2027, once the clashes are settled`,
       `14: no service called "Easter Day" is held on Sunday 28 March 2027, once the clashes are settled`,
@@ -108,6 +109,6 @@ test "another year's mistakes aren't this one's" {
     cancel Vespers | on 31 Dec 2027
     """
 
-  expect mistakes_in(lines).size == 3
-  expect mistakes_in(lines, each(2026, 2028)).is_empty()
+  expect mistakes_in("{st_annes}\n{lines}", 2027).size == 3
+  expect mistakes_in("{st_annes}\n{lines}", each(2026, 2028)).is_empty()
 }

@@ -3,7 +3,7 @@ import tasks
 import ./amended_model
 import ./model
 import ./readers { contents_of, read_calendar, read_note, read_page, shown_text }
-import ./samples
+import ./samples { file_with, line_numbers, mistakes_in }
 
 const example: [u8] = embed "../examples/st-annes.txt"
 
@@ -56,7 +56,7 @@ test "every kind of typed text reads back from the calendar and the monthly list
 }
 
 fn entries_for(lines: Str) -> List<readers.Entry> {
-  made = make(samples.file_with(lines), 2028, Moment.epoch())
+  made = make(file_with(lines), 2028, Moment.epoch())
   read_calendar(contents_of(made, "2028.ics")).entries
 }
 
@@ -80,7 +80,7 @@ test "readers are told of a transfer line's move, and the events keep their iden
     "20280723T080000Z Anne\nTransferred from Wednesday 26 July 2028",
   ]
 
-  made = make(samples.file_with(typed), 2028, Moment.epoch())
+  made = make(file_with(typed), 2028, Moment.epoch())
   expect read_page(contents_of(made, "2028-07.html"))
     == ["2028-07-23 Anne Transferred from 26 July", "2028-07-23 09:00 Mass"]
 }
@@ -215,25 +215,17 @@ test "the calendar matches a model, and the note explains all that's missing or 
   }
 }
 
-fn refused_lines(typed: Str, year: dates.Year) -> List<Int> {
-  _ = make(typed, year, Moment.epoch()) catch parish_file.Mistakes(mistakes) {
-    return mistakes.lines.map(it => it.line)
-  }
-
-  []
-}
-
 // Many drawn files are refused for a `transfer` line, so those are tried as mended too.
 fn matches_the_model(drawn: model.Parish, year: model.Year) {
   refused = drawn.refused_transfers(year)
   if refused.is_empty() { return is_published_as_in_the_model(drawn, year) }
-  expect refused_lines(drawn.typed(), year) == refused
+  expect line_numbers(mistakes_in(drawn.typed(), year)) == refused
   is_published_as_in_the_model(drawn.mended(), year)
 }
 
 fn is_published_as_in_the_model(parish: model.Parish, year: model.Year) {
   if parish.too_full(year) is some(line) {
-    expect refused_lines(parish.typed(), year) == [line]
+    expect line_numbers(mistakes_in(parish.typed(), year)) == [line]
     return
   }
 
@@ -351,7 +343,7 @@ fn is_about_a_loss(entry: Str) -> Bool { entry.contains(", because ") }
 
 fn matches_the_amended_model(parish: amended_model.Parish, year: model.Year) {
   refused = parish.refused_lines(year)
-  expect refused_lines(parish.typed(), year) == refused
+  expect line_numbers(mistakes_in(parish.typed(), year)) == refused
   if not refused.is_empty() { return }
 
   plain = make(amended_model.Parish { ..parish, lines: [] }.typed(), year, Moment.epoch())
@@ -420,7 +412,7 @@ fn Namesake.typed(self, id: Str, note: Str) -> Text {
 
 // The identifiers in a year's calendar, of the events whose note ends with `note`.
 fn ids_in(lines: Str, year: dates.Year, note: Str = "") -> List<Text> {
-  made = make(samples.file_with(lines), year, Moment.epoch()) catch EmptyYear(_) { return [] }
+  made = make(file_with(lines), year, Moment.epoch()) catch EmptyYear(_) { return [] }
   entries = read_calendar(contents_of(made, "{year}.ics")).entries
   entries
     .filter(it => it.name == "Twin" and (it.description else "").ends_with(note))
@@ -465,7 +457,7 @@ test "a year is refused if an event of any year would share an identifier with o
   lines = typed_namesakes(namesakes, taken, _ => "twin")
   for year in 2027..=2028 {
     own = published.filter(it => it.year == year)
-    is_refused = not refused_lines(samples.file_with(lines), year).is_empty()
+    is_refused = not mistakes_in(file_with(lines), year).is_empty()
     if own.any(it => published.any(other => other.id == it.id and other != it)) {
       expect is_refused
     } else if is_refused {

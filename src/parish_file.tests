@@ -1,14 +1,7 @@
 import time
+import ./samples { line_numbers, mistakes_in }
 
 const heading = "parish St Anne's | id stannes.example | zone Europe/London\n"
-
-fn mistakes_in(contents: [u8]) -> Text {
-  _ = read(contents) catch e {
-    return e.lines.map(it => "{it.line}: {it.message}").join("\n")
-  }
-
-  ""
-}
 
 test "every kind of line is read" {
   parish = read(
@@ -46,7 +39,7 @@ test "a file saved on Windows is read" {
 
 test "a line isn't lost in the comment above it, when another kind of break ends that" {
   line_break = each("\r", "\u{2028}")
-  expect mistakes_in("{heading}# Weekly{line_break}service Mass | every Sunday | 9:00")
+  expect mistakes_in("{heading}# Weekly{line_break}service Mass | every Sunday | 9:00")[0]
     .starts_with("2: it holds an unusual line break")
 }
 
@@ -76,21 +69,23 @@ test "whichever break ends a line, the file is read as it looks or refused at th
 }
 
 test "the file begins with the parish" {
-  expect mistakes_in(each("", "rank A")) == "1: {parish_line_is_first}"
-  expect mistakes_in("\nparish A | zone UTC") == "2: \"id\" is missing, as in | id stannes.example"
-  expect mistakes_in("parish A | id a | zone London").starts_with("1: \"London\" isn't a time zone")
+  expect mistakes_in(each("", "rank A")) == ["1: {parish_line_is_first}"]
+  expect mistakes_in("\nparish A | zone UTC")
+    == ["2: \"id\" is missing, as in | id stannes.example"]
+  expect mistakes_in("parish A | id a | zone London")[0]
+    .starts_with("1: \"London\" isn't a time zone")
 }
 
 test "a zone that's only the name of winter time is refused" {
   name = each("GMT", "EST", "MST", "Etc/GMT+1")
-  expect mistakes_in("parish A | id a | zone {name}").starts_with("1: \"{name}\" ")
+  expect mistakes_in("parish A | id a | zone {name}")[0].starts_with("1: \"{name}\" ")
 }
 
 test "whatever a place calls its time, that name keeps the place's clock or is refused" {
   january = time.Date { year: 2028, month: 1, day: 15 }.start_of_day()
   seasons = [january, january + 24h * 182]
   for place in tzdata.names().filter(name => name.has('/') and not name.starts_with("Etc/")) {
-    expect mistakes_in("parish A | id a | zone {place}") == ""
+    expect mistakes_in("parish A | id a | zone {place}").is_empty()
     clock = tzdata.load(place) else panic("it was listed")
     for name in [copy place] + seasons.map(moment => clock.format("%Z", moment)) {
       named = read("parish A | id a | zone {name}") catch _ { continue }
@@ -119,7 +114,7 @@ test "each mistake is reported with its line" {
       servise Mass
       parish B
       """
-  ) == """
+  ).join("\n") == """
     3: there's already a rank "FEAST"
     5: a season's name can't have a comma in it, or be a date, as "Easter" is
     6: a season needs an end, as in | from 1 Jun to 31 Aug
@@ -136,7 +131,7 @@ test "each mistake is reported with its line" {
 test "an indented service needs an observance right above it" {
   lines = "rank A\nobservance B | on 1 May | rank A\nrank C\n\tservice Mass | 9:00"
   expect mistakes_in(heading + lines)
-    == "5: only a service can be indented, and only under its observance"
+    == ["5: only a service can be indented, and only under its observance"]
 }
 
 test "the services of an observance that's commented out don't go to the one above" {
@@ -147,7 +142,7 @@ test "the services of an observance that's commented out don't go to the one abo
       # observance Ascension Day | on Easter + 39 | rank A
         service Sung Eucharist | 19:30
       """
-  ) == "5: the observance on line 4 is commented out, so comment this out too, or move it"
+  ) == ["5: the observance on line 4 is commented out, so comment this out too, or move it"]
 }
 
 table Marking | prefix: Str {
@@ -174,7 +169,7 @@ test "commenting lines out never gives a service to another observance" (
     }
   }
 
-  expect mistakes_in(typed).lines().size == orphan_count
+  expect mistakes_in(typed).size == orphan_count
   if orphan_count == 0 {
     expect kept == read(typed).observances.flat_map(feast => {
       feast.services.map(service => "{feast.label.name} {service.label.name}")
@@ -206,7 +201,7 @@ test "an indented service belongs to the heading that it's typed under, or else 
   drawn: List<DrawnLine>,
 ) {
   var typed = "{heading}rank A\nobservance First | on 2 May | rank A\n", owner: Int? = 3
-  var kept = List<(Int, Int)>(), refused = List<Text>()
+  var kept = List<(Int, Int)>(), refused = List<Int>()
   for line in drawn {
     match line {
       :heading(kind, marking) => {
@@ -221,12 +216,12 @@ test "an indented service belongs to the heading that it's typed under, or else 
       :service => {
         typed.add("  service S | 9:00\n")
         number = typed.count("\n")
-        if owner is some(it) { kept.push((it, number)) } else { refused.push("{number}") }
+        if owner is some(it) { kept.push((it, number)) } else { refused.push(number) }
       }
     }
   }
 
-  expect mistakes_in(typed).lines().map(it => copy it.cut(':').0) == refused
+  expect line_numbers(mistakes_in(typed)) == refused
   if refused.is_empty() {
     expect kept == read(typed).observances.flat_map(feast => {
       feast.services.map(service => (feast.label.line, service.label.line))
@@ -236,7 +231,7 @@ test "an indented service belongs to the heading that it's typed under, or else 
 
 test "a line in another encoding is refused" {
   expect mistakes_in(concat([heading, "rank F", [0xe9], "ile"]))
-    == "2: it isn't UTF-8, so save the file again as UTF-8"
+    == ["2: it isn't UTF-8, so save the file again as UTF-8"]
 }
 
 test "a part that would go unread is refused on every kind of line" {
@@ -250,9 +245,9 @@ test "a part that would go unread is refused on every kind of line" {
     "transfer B | on 1 May 2027 | to 2 May 2027",
   )
 
-  expect mistakes_in("{heading}rank A\n{line}") == ""
-  expect mistakes_in("{heading}rank A\n{line} | exept 1 May").starts_with("3: \"exept\" doesn't")
-  expect mistakes_in("{heading.trim()} | note Hello").starts_with("1: \"note\" doesn't belong")
+  expect mistakes_in("{heading}rank A\n{line}").is_empty()
+  expect mistakes_in("{heading}rank A\n{line} | exept 1 May")[0].starts_with("3: \"exept\" doesn't")
+  expect mistakes_in("{heading.trim()} | note Hello")[0].starts_with("1: \"note\" doesn't belong")
 }
 
 test "a line that could be read two ways is refused" {
@@ -266,7 +261,7 @@ test "a line that could be read two ways is refused" {
       observance C | on 1 May | rank A
         observance D | 9:00
       """
-  ) == """
+  ).join("\n") == """
     4: there's already a season "SUMMER"
     5: a season's name can't have a comma in it, or be a date, as "Easter" is
     6: it needs either a date, as in | on 25 Dec, or days, as in | every Sunday
@@ -310,7 +305,7 @@ fn check_run_from_easter(first: Int, last: Int) {
     for end in easter_spellings(last) {
       typed = lines_with_run("{start} to {end}")
       if last < first <= 0 {
-        expect mistakes_in(typed).count("may be the wrong way round") == 3
+        expect mistakes_in(typed).count(it => it.contains("may be the wrong way round")) == 3
       } else {
         expect read(typed).services[1].schedule.occurrences(year).map(it => it.date) == meant
       }
@@ -334,24 +329,24 @@ test "so does one whose ends are on Easter Day or next to it" {
 
 test "a run with a fixed end can go into the next year" {
   run = each("8 Aug to 1 Aug", "Easter - 1 to 1 Feb", "1 May to Easter - 6")
-  expect mistakes_in(lines_with_run(run)) == ""
+  expect mistakes_in(lines_with_run(run)).is_empty()
 }
 
 test "a season can't be named like a run that's typed backwards" {
-  expect mistakes_in("{heading}season Easter - 1 to Easter - 6 | from 1 Jun to 31 Aug")
+  expect mistakes_in("{heading}season Easter - 1 to Easter - 6 | from 1 Jun to 31 Aug")[0]
     .starts_with("2: a season's name can't")
 }
 
 test "a service that runs too far into the next day is refused, whether it's indented or not" {
   service = each("  service B | 20:00-8:01", "service B | on 1 May | 20:00-8:01")
-  expect mistakes_in("{heading}rank A\nobservance C | on 1 May | rank A\n{service}")
+  expect mistakes_in("{heading}rank A\nobservance C | on 1 May | rank A\n{service}")[0]
     .starts_with("4: \"20:00-8:01\" would end the next day")
 }
 
 test "a control character is refused in every part that's published" {
   line = each("B\u{7}", "B | note a\u{0}", "B | at a\u{7f}")
   expect mistakes_in("{heading}service {line} | on 1 May | 9:00")
-    == "2: it holds a control character"
+    == ["2: it holds a control character"]
 }
 
 fn march(day: time.Day) -> time.Date { time.Date { year: 2027, month: 3, day } }
@@ -418,7 +413,7 @@ test "a malformed cancel or change line is refused" {
     ("  cancel Mass | on 7 Mar 2027", "only a service can be indented"),
   )
 
-  expect mistakes_in(heading + line).starts_with("2: {opening}")
+  expect mistakes_in(heading + line)[0].starts_with("2: {opening}")
 }
 
 // What may follow the first number of a time, however it's typed.
@@ -445,7 +440,7 @@ test "no time becomes a change's place, and no place with a number is taken for 
   parts: List<TimePart>,
 ) {
   clock = "{hour}{parts.map(part => part.text).join("")}"
-  expect mistakes_in(change_at(clock)).contains(`a time is typed without "at"`)
+  expect mistakes_in(change_at(clock))[0].contains(`a time is typed without "at"`)
 
   for words in place_words {
     for place in ["{clock} {words}", "{hour}{words} {clock}", "{words} {clock}", "to {clock}"] {
@@ -457,7 +452,7 @@ test "no time becomes a change's place, and no place with a number is taken for 
 test "a time is refused as a place whatever else the change gives" {
   place = each("11", "6.30PM", "11:00 to 12:00")
   rest = each("", " | 11:00", " | note Tea")
-  expect mistakes_in(change_at(place) + rest).starts_with("2: \"{place}\" isn't a place")
+  expect mistakes_in(change_at(place) + rest)[0].starts_with("2: \"{place}\" isn't a place")
 }
 
 test "a cancel, change or transfer line can go anywhere, but no service can be indented under it" {
@@ -475,7 +470,7 @@ test "a cancel, change or transfer line can go anywhere, but no service can be i
   ].map(it => copy it)
   lines.insert(at, line)
   typed = heading + lines.join("\n")
-  expect mistakes_in(typed).lines().map(it => it.cut(':').0).join(" ") == refused
+  expect line_numbers(mistakes_in(typed)).map(it => "{it}").join(" ") == refused
   if refused.is_empty() {
     expect read(typed).observances[0].services.map(it => it.label.name) == ["C", "D"]
   }
@@ -485,8 +480,9 @@ test "a stand-in is refused, whatever is above its cancel line or between them" 
   above = each("rank B", "observance B | on 1 May | rank A", "# observance B | on 1 May")
   between = each("", "# Instead:")
   lines = "rank A\n{above}\ncancel D | on 1 May 2027\n{between}\n  service C | 9:00"
-  expect mistakes_in(heading + lines)
-    == "6: a service can't be indented under the cancel on line 4, so move it up to its observance, or unindent it and give it a day, as in | on 7 Mar 2027"
+  expect mistakes_in(heading + lines) == [
+    "6: a service can't be indented under the cancel on line 4, so move it up to its observance, or unindent it and give it a day, as in | on 7 Mar 2027",
+  ]
 }
 
 test "a transfer line is read" {
@@ -509,5 +505,5 @@ test "a malformed transfer line is refused" {
     ("  transfer A | on 9 Mar 2027 | to 7 Mar 2027", "only a service can be indented"),
   )
 
-  expect mistakes_in(heading + line).starts_with("2: {opening}")
+  expect mistakes_in(heading + line)[0].starts_with("2: {opening}")
 }

@@ -38,3 +38,26 @@ pub fn agenda_of(typed: Str, year: dates.Year) -> Agenda {
   parish = parish_file.read(typed)
   outputs.plan(parish, year).agenda
 }
+
+// Each mistake as its line and its message, such as "7: it holds a control character". Without a
+// year, the file is only read.
+pub fn mistakes_in(typed: [u8], year: dates.Year? = none) -> List<Text> {
+  {
+    if year is some(it) {
+      _ = outputs.make(typed, it, Moment.epoch())
+    } else {
+      _ = parish_file.read(typed)
+    }
+  } catch e {
+    return match e {
+      parish_file.Mistakes(found) => found.lines.map(it => "{it.line}: {it.message}")
+      outputs.EmptyYear(_) => []
+    }
+  }
+
+  []
+}
+
+pub fn line_numbers(mistakes: [Text]) -> List<Int> {
+  mistakes.map(it => it.cut(':').0.to_int() else panic("a mistake begins with its line"))
+}

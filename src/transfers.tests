@@ -1,15 +1,8 @@
-import ./samples { parish_with }
+import ./samples { heading, mistakes_in }
 
-fn mistakes_in(lines: Str, year: dates.Year = 2027) -> List<Text> {
-  _ = observances.place(parish_with(lines), year) catch e {
-    return e.lines.map(it => "{it.line}: {it.message}")
-  }
-
-  []
-}
-
-// Lines 6 to 9. A clash transfers Saint to 2 May.
+// The feasts are on lines 6 to 9. A clash transfers Saint to 2 May.
 const feasts = """
+  {heading}
   observance Great | on 1 May | rank Principal
   observance Saint | on 1 May | rank Festival
   observance Patron | on 26 Jul | rank Festival
@@ -17,16 +10,19 @@ const feasts = """
   """
 
 test "a line is refused unless it names one observance that's due, and that no earlier line has" {
-  expect mistakes_in("""
-    {feasts}
-    observance MARTYR | on 10 Aug | rank Memorial | id second
-    service Fair | on 1 Jun | 14:00
-    transfer Saint | on 2 May 2027 | to 3 May 2027
-    transfer Fair | on 1 Jun 2027 | to 2 Jun 2027
-    transfer Martyr | on 10 Aug 2027 | to 25 Jul 2027
-    transfer Patron | on 26 Jul 2027 | to 25 Jul 2027
-    transfer patron | on 26 Jul 2027 | to 25 Jul 2027
-    """)
+  expect mistakes_in(
+    """
+      {feasts}
+      observance MARTYR | on 10 Aug | rank Memorial | id second
+      service Fair | on 1 Jun | 14:00
+      transfer Saint | on 2 May 2027 | to 3 May 2027
+      transfer Fair | on 1 Jun 2027 | to 2 Jun 2027
+      transfer Martyr | on 10 Aug 2027 | to 25 Jul 2027
+      transfer Patron | on 26 Jul 2027 | to 25 Jul 2027
+      transfer patron | on 26 Jul 2027 | to 25 Jul 2027
+      """,
+    2027,
+  )
     == [
       `12: no observance called "Saint" is due on Sunday 2 May 2027, before any clash`,
       `13: no observance called "Fair" is due on Tuesday 1 June 2027, before any clash`,
@@ -47,7 +43,7 @@ test "a line is refused if an equal or a higher rank has its day" {
     ),
   )
 
-  expect mistakes_in("{feasts}\ntransfer Patron | on 26 Jul 2027 | to {to} 2027")
+  expect mistakes_in("{feasts}\ntransfer Patron | on 26 Jul 2027 | to {to} 2027", 2027)
     == ["10: {holder}, {never_displaces}"]
 }
 
@@ -57,36 +53,41 @@ test "of two lines to one day, the lower rank's is refused, and in a tie the lat
     ("Great | on 1 May", 10, `"Great" (line 6), which line 11`),
   )
 
-  expect mistakes_in("""
-    {feasts}
-    transfer Martyr | on 10 Aug 2027 | to 1 Sep 2027
-    transfer {second} 2027 | to 1 Sep 2027
-    """)
+  expect mistakes_in(
+    """
+      {feasts}
+      transfer Martyr | on 10 Aug 2027 | to 1 Sep 2027
+      transfer {second} 2027 | to 1 Sep 2027
+      """,
+    2027,
+  )
     == [
       "{refused}: Wednesday 1 September 2027 is taken by {holder} transfers there, {never_displaces}",
     ]
 }
 
 test "a weekly observance can't be transferred onto its own next day" {
-  weekly = "observance Our Lady | every Saturday | rank Memorial"
-  expect mistakes_in("{weekly}\ntransfer Our Lady | on 1 May 2027 | to 8 May 2027") is [mistake]
+  weekly = "{heading}\nobservance Our Lady | every Saturday | rank Memorial"
+  expect mistakes_in("{weekly}\ntransfer Our Lady | on 1 May 2027 | to 8 May 2027", 2027)
+      is [mistake]
     and mistake.starts_with(`7: Saturday 8 May 2027 is taken by "Our Lady" (line 6)`)
 }
 
 test "another year's mistakes aren't this one's" {
-  lines = """
+  typed = """
     {feasts}
     transfer Nobody | on 26 Jul 2027 | to 25 Jul 2027
     transfer Patron | on 26 Jul 2027 | to 1 May 2027
     transfer Patron | on 26 Jul 2027 | to 25 Jul 2027
     """
 
-  expect mistakes_in(lines).size == 3
-  expect mistakes_in(lines, each(1583, 2026, 2028, 9990)).is_empty()
+  expect mistakes_in(typed, 2027).size == 3
+  expect mistakes_in(typed, each(1583, 2026, 2028, 9990)).is_empty()
 }
 
 test "a line is refused for a day that goes to an equal from last year, by last year's lines" {
-  lines = """
+  typed = """
+    {heading}
     observance Great | on 31 Dec | rank Principal
     observance Saint | on 31 Dec | rank Festival
     observance Patron | on 26 Jul | rank Festival
@@ -94,7 +95,7 @@ test "a line is refused for a day that goes to an equal from last year, by last 
     transfer Saint | on 31 Dec 2026 | to 30 Dec 2026
     """
 
-  expect mistakes_in(lines).is_empty()
-  expect mistakes_in("{lines}\nobservance Eve | on 30 Dec | rank Principal") is [mistake]
+  expect mistakes_in(typed, 2027).is_empty()
+  expect mistakes_in("{typed}\nobservance Eve | on 30 Dec | rank Principal", 2027) is [mistake]
     and mistake.starts_with(`9: Friday 1 January 2027 is taken by "Saint" (line 7)`)
 }
