@@ -1,12 +1,34 @@
 // These tests run the real main on a simulated machine.
 import server/scenarios { CommandResult, check_concurrent, read_file, run_command, write_file }
 import ./readers
-import ./samples
+import ./samples { st_annes }
 
 const typed = "{samples.heading}\nservice Mass | on 1 May | 10:00\n"
 
 fn with_tool(scene: fn()) {
   scenarios.run(main, autostart: false, files: [("in", typed)], scene)
+}
+
+// A heading of four lines, so a test's own lines begin at 5.
+const three_ranks = """
+  parish St Anne's | id stannes.example | zone Europe/London | at Church
+  rank Great
+  rank Feast | moves
+  rank Sunday
+  """
+
+fn run_with(heading: Str, lines: Str, year: Int) -> CommandResult {
+  write_file("in", "{heading}\n{lines}\n")
+  run_command("in {year} -o out")
+}
+
+// Expects the command to refuse the file and write nothing, and returns the first thing that it
+// says.
+fn refusal(heading: Str, lines: Str, year: Int) -> Text {
+  refused = run_with(heading, lines, year)
+  expect refused.exit_code == 1 and refused.stdout == ""
+  expect read_file("out/{year}.ics") is none
+  refused.stderr.lines()[0].strip_prefix("parish-year: ") else panic("it gives its name first")
 }
 
 fn lines_starting(prefix: Str, path: Str) -> List<Text> {
@@ -218,61 +240,59 @@ test "an observance that's moved into the year isn't listed as not due" with sce
   })
 }
 
-fn run_with(lines: Str, year: Int = 2027) -> CommandResult {
-  write_file("in", "{samples.st_annes}\n{lines}\n")
-  run_command("in {year} -o out")
-}
-
 test "the command counts the services that are cancelled and changed" with scenarios {
   with_tool(() => {
-    expect run_with("""
+    mostly_changed = """
       cancel Evensong | on 7 Mar 2027 | note The choir is away
       change Mass | on 14 Mar 2027 | usually 10:30 | 11:00-12:15 | at the Hall
       change Evensong | on 21 Mar 2027 | to 20 Mar 2027
       change Evensong | in 1 Aug 2027 to 29 Aug 2027 | at the Hall
       change sung  eucharist | on 29 Mar 2027 | note The Bishop preaches
-      """)
-      == CommandResult {
-        stdout: """
-          Wrote 2027.ics with 165 events, and 12 monthly lists.
-          2027-clashes.txt explains 2 clashes.
-          Services: 1 cancelled, 8 changed.
+      """
 
-          """,
-      }
+    expect run_with(st_annes, mostly_changed, 2027) == CommandResult {
+      stdout: """
+        Wrote 2027.ics with 165 events, and 12 monthly lists.
+        2027-clashes.txt explains 2 clashes.
+        Services: 1 cancelled, 8 changed.
 
-    expect run_with("""
+        """,
+    }
+
+    at_easter = """
       cancel Festal Eucharist | on 28 Mar 2027
       change Mass | on 21 Mar 2027 | usually 10:30 | to 28 Mar 2027 | 18:00
       cancel Mass | on 28 Mar 2027
-      """)
-      == CommandResult {
-        stdout: """
-          Wrote 2027.ics with 165 events, and 12 monthly lists.
-          2027-clashes.txt explains 2 clashes.
-          Services: 2 cancelled, 1 changed.
+      """
 
-          """,
-      }
+    expect run_with(st_annes, at_easter, 2027) == CommandResult {
+      stdout: """
+        Wrote 2027.ics with 165 events, and 12 monthly lists.
+        2027-clashes.txt explains 2 clashes.
+        Services: 2 cancelled, 1 changed.
+
+        """,
+    }
   })
 }
 
 test "a change can make an overlap, but not with a cancelled service" with scenarios {
   with_tool(() => {
-    expect run_with("""
+    lines = """
       change Evensong | on 7 Mar 2027 | 11:00-11:50
       change Evensong | on 14 Mar 2027 | 11:00-11:50
       cancel Mass | on 14 Mar 2027 | id Mass
       change Evensong | on 21 Mar 2027 | 11:00-11:50 | at the Hall
-      """)
-      == CommandResult {
-        stdout: """
-          Wrote 2027.ics with 165 events, and 12 monthly lists.
-          2027-clashes.txt explains 3 clashes.
-          Services: 1 cancelled, 3 changed.
+      """
 
-          """,
-      }
+    expect run_with(st_annes, lines, 2027) == CommandResult {
+      stdout: """
+        Wrote 2027.ics with 165 events, and 12 monthly lists.
+        2027-clashes.txt explains 3 clashes.
+        Services: 1 cancelled, 3 changed.
+
+        """,
+    }
 
     expect lines_starting("- Evensong", "out/2027-clashes.txt") == [
       "- Evensong at 11:00–11:50 (line 7) overlaps Mass at 10:30–11:45 (line 6), in the same place.",
@@ -288,7 +308,7 @@ test "a cancel or change line with nothing to touch in the year isn't due" with 
       cancel Mass | in 26 Dec 2027 to 1 Jan 2028 | id early
       """
 
-    expect run_with(lines, 2028) == CommandResult {
+    expect run_with(st_annes, lines, 2028) == CommandResult {
       stdout: """
         Wrote 2028.ics with 168 events, and 12 monthly lists.
         2028-clashes.txt explains 1 clash.
@@ -313,14 +333,11 @@ test "a mistaken cancel or change line is named, and nothing is written" with sc
   )
 
   with_tool(() => {
-    refused = run_with(lines)
-    expect refused.exit_code == 1 and refused.stdout == ""
-    expect refused.stderr.starts_with("parish-year: line {named}: ")
-    expect read_file("out/2027.ics") is none
+    expect refusal(st_annes, lines, 2027).starts_with("line {named}: ")
   })
 }
 
-// With these two, a test's own lines begin at 15.
+// After st_annes and these two, a test's own lines begin at 15.
 const patron = """
   observance St Anne | on 26 Jul | rank Feast
     service Patronal Eucharist | 10:30-12:00
@@ -331,7 +348,7 @@ const to_sunday = "transfer St Anne | on 26 Jul 2027 | to 25 Jul 2027"
 test "the command counts a transfer line as a clash, and in another year as not due"
     with scenarios {
   with_tool(() => {
-    expect run_with("{patron}\n{to_sunday}") == CommandResult {
+    expect run_with(st_annes, "{patron}\n{to_sunday}", 2027) == CommandResult {
       stdout: "Wrote 2027.ics with 166 events, and 12 monthly lists.\n2027-clashes.txt explains 4 clashes.\n",
     }
 
@@ -342,7 +359,7 @@ test "the command counts a transfer line as a clash, and in another year as not 
         Its Patronal Eucharist at 10:30–12:00 moves with it.
       """
 
-    expect run_with("{patron}\n{to_sunday}", 2028) == CommandResult {
+    expect run_with(st_annes, "{patron}\n{to_sunday}", 2028) == CommandResult {
       stdout: """
         Wrote 2028.ics with 170 events, and 12 monthly lists.
         2028-clashes.txt explains 1 clash.
@@ -357,31 +374,33 @@ test "the command counts a transfer line as a clash, and in another year as not 
 
 test "a transfer line overrides a clash's, and moves a rank that doesn't move" with scenarios {
   with_tool(() => {
-    expect run_with("""
+    overriding = """
       {patron}
       transfer the  annunciation | on 25 Mar 2027 | to 5 Apr 2027
       change Sung Eucharist | on 5 Apr 2027 | 19:00
-      """)
-      == CommandResult {
-        stdout: """
-          Wrote 2027.ics with 167 events, and 12 monthly lists.
-          2027-clashes.txt explains 2 clashes.
-          Services: 0 cancelled, 1 changed.
+      """
 
-          """,
-      }
+    expect run_with(st_annes, overriding, 2027) == CommandResult {
+      stdout: """
+        Wrote 2027.ics with 167 events, and 12 monthly lists.
+        2027-clashes.txt explains 2 clashes.
+        Services: 0 cancelled, 1 changed.
 
-    expect run_with("""
+        """,
+    }
+
+    memorials = """
       {patron}
       rank Memorial
       observance St Joachim | on 26 Jul | rank Memorial
       observance St Nicholas | on 6 Dec | rank Memorial
       transfer St Anne | on 26 Jul 2027 | to 28 Jul 2027
       transfer St Nicholas | on 6 Dec 2027 | to 4 Dec 2027
-      """)
-      == CommandResult {
-        stdout: "Wrote 2027.ics with 169 events, and 12 monthly lists.\n2027-clashes.txt explains 4 clashes.\n",
-      }
+      """
+
+    expect run_with(st_annes, memorials, 2027) == CommandResult {
+      stdout: "Wrote 2027.ics with 169 events, and 12 monthly lists.\n2027-clashes.txt explains 4 clashes.\n",
+    }
   })
 }
 
@@ -397,38 +416,15 @@ test "a mistaken transfer line is named, and nothing is written" with scenarios 
   )
 
   with_tool(() => {
-    refused = run_with("{patron}\n{lines}", year)
-    expect refused.exit_code == 1 and refused.stdout == ""
-    expect refused.stderr.starts_with("parish-year: line {named}: ")
-    expect read_file("out/{year}.ics") is none
+    expect refusal(st_annes, "{patron}\n{lines}", year).starts_with("line {named}: ")
   })
-}
-
-// With these four, a test's own lines begin at 5.
-const three_ranks = """
-  parish St Anne's | id stannes.example | zone Europe/London | at Church
-  rank Great
-  rank Feast | moves
-  rank Sunday
-  """
-
-fn run_under_ranks(lines: Str, year: Int) -> CommandResult {
-  write_file("in", "{three_ranks}\n{lines}\n")
-  run_command("in {year} -o out")
-}
-
-// Expects the file to be refused, with nothing written, and returns its first mistake.
-fn first_mistake(lines: Str, year: Int) -> Text {
-  refused = run_under_ranks(lines, year)
-  expect refused.exit_code == 1 and refused.stdout == ""
-  expect read_file("out/{year}.ics") is none
-  refused.stderr.lines()[0].trim_prefix("parish-year: ")
 }
 
 test "Holy Week or Lent that's typed backwards is refused, in any year" with scenarios {
   year = each(2027, 2028)
   with_tool(() => {
-    expect first_mistake("service Mass | every day | 10:00 | in Easter - 1 to Easter - 6", year)
+    holy_week = "service Mass | every day | 10:00 | in Easter - 1 to Easter - 6"
+    expect refusal(three_ranks, holy_week, year)
       == `line 5: no season above is called "Easter - 1 to Easter - 6", and "Easter - 1 to Easter - 6" ends before it begins, so its ends may be the wrong way round`
 
     lent = """
@@ -436,7 +432,7 @@ test "Holy Week or Lent that's typed backwards is refused, in any year" with sce
       service Stations | every Friday | 19:00 | in Lent
       """
 
-    expect first_mistake(lent, year)
+    expect refusal(three_ranks, lent, year)
       == `line 5: "Saturday before Easter to Easter - 46" ends before it begins, so its ends may be the wrong way round`
   })
 }
@@ -445,7 +441,7 @@ test "a new time that's typed with \"at\" is refused, in any year" with scenario
   lines = "service Mass | every Sunday | 10:00\nchange Mass | on 14 Mar 2027 | at 11:00"
   year = each(2027, 2028)
   with_tool(() => {
-    expect first_mistake(lines, year)
+    expect refusal(three_ranks, lines, year)
       == `line 6: "11:00" isn't a place, and a time is typed without "at", as in | 11:00`
   })
 }
@@ -466,13 +462,13 @@ test "two events that would share an identifier across a new year are refused in
   (lines, name, line) = each((masses, "Sung Mass", 6), (feasts, "Our Lady", 7))
   with_tool(() => {
     for year in 2027..=2028 {
-      mistake = first_mistake(lines, year)
+      mistake = refusal(three_ranks, lines, year)
       expect mistake.starts_with("line {line}: a calendar couldn't tell \"{name}\" on ")
       expect mistake.ends_with(
         " from the one on line {line - 1}, so give this line an id of its own, as in | id second"
       )
 
-      expect run_under_ranks("{lines} | id second", year).exit_code == 0
+      expect run_with(three_ranks, "{lines} | id second", year).exit_code == 0
     }
   })
 }
@@ -485,7 +481,7 @@ test "a stand-in under a commented-out cancel line doesn't join the feast above"
     """
 
   with_tool(() => {
-    expect first_mistake(lines, 2027)
+    expect refusal(three_ranks, lines, 2027)
       == "line 7: the cancel on line 6 is commented out, so comment this out too, or move it"
   })
 }
@@ -493,7 +489,7 @@ test "a stand-in under a commented-out cancel line doesn't join the feast above"
 test "the list names the usual place when a change moves a service to it" with scenarios {
   with_tool(() => {
     lines = "service Mass | every Sunday | 10:00 | at Hall\nchange Mass | on 7 May 2028 | at Church"
-    expect run_under_ranks(lines, 2028).exit_code == 0
+    expect run_with(three_ranks, lines, 2028).exit_code == 0
     expect readers.read_page(read_file("out/2028-05.html") else "") == [
       "2028-05-07 10:00 Mass At Church Changed from Sunday 7 May 2028, 10:00, Hall",
       "2028-05-14 10:00 Mass At Hall",
@@ -513,7 +509,7 @@ test "a feast that's transferred from another year gives that year" with scenari
       change Mass | on 7 May 2028 | at Church
       """
 
-    expect run_under_ranks(lines, 2028) == CommandResult {
+    expect run_with(three_ranks, lines, 2028) == CommandResult {
       stdout: """
         Wrote 2028.ics with 55 events, and 12 monthly lists.
         2028-clashes.txt explains 3 clashes.
@@ -548,7 +544,7 @@ test "a run, a namesake, a comment and a place that only look mistaken are publi
     """
 
   with_tool(() => {
-    expect run_under_ranks(lines, 2027) == CommandResult {
+    expect run_with(three_ranks, lines, 2027) == CommandResult {
       stdout: """
         Wrote 2027.ics with 50 events, and 12 monthly lists.
         2027-clashes.txt explains 0 clashes.
@@ -570,7 +566,7 @@ test "the command counts overlaps and starts that the clocks skip or repeat as c
 
   // Tea has no typed end, so the Talk isn't seen to overlap it.
   with_tool(() => {
-    expect run_under_ranks(lines, 2027) == CommandResult {
+    expect run_with(three_ranks, lines, 2027) == CommandResult {
       stdout: "Wrote 2027.ics with 54 events, and 12 monthly lists.\n2027-clashes.txt explains 2 clashes.\n",
     }
   })
@@ -584,7 +580,7 @@ test "last year's change can make an overlap on 1 January, and still isn't due" 
     """
 
   with_tool(() => {
-    expect run_under_ranks(lines, 2028) == CommandResult {
+    expect run_with(three_ranks, lines, 2028) == CommandResult {
       stdout: """
         Wrote 2028.ics with 2 events, and 12 monthly lists.
         2028-clashes.txt explains 1 clash.
@@ -604,7 +600,7 @@ test "a transfer line can't have the day that a clash gives to an equal" with sc
     """
 
   with_tool(() => {
-    expect first_mistake(lines, 2027)
+    expect refusal(three_ranks, lines, 2027)
       .starts_with(`line 8: Sunday 2 May 2027 is taken by "St Philip"`)
   })
 }
@@ -621,7 +617,7 @@ test "two feasts swap days, and the list doesn't say that an unlisted one was tr
     """
 
   with_tool(() => {
-    expect run_under_ranks(lines, 2027) == CommandResult {
+    expect run_with(three_ranks, lines, 2027) == CommandResult {
       stdout: "Wrote 2027.ics with 53 events, and 12 monthly lists.\n2027-clashes.txt explains 3 clashes.\n",
     }
 
@@ -642,7 +638,7 @@ test "every kind of line that isn't due is listed, in the file's order" with sce
     """
 
   with_tool(() => {
-    expect run_under_ranks(lines, 2027) == CommandResult {
+    expect run_with(three_ranks, lines, 2027) == CommandResult {
       stdout: """
         Wrote 2027.ics with 52 events, and 12 monthly lists.
         2027-clashes.txt explains 0 clashes.
@@ -673,7 +669,7 @@ test "a season, a run across the new year and one that Easter cuts short each gi
     """
 
   with_tool(() => {
-    expect run_under_ranks(lines, 2027) == CommandResult {
+    expect run_with(three_ranks, lines, 2027) == CommandResult {
       stdout: "Wrote 2027.ics with 32 events, and 12 monthly lists.\n2027-clashes.txt explains 0 clashes.\n",
     }
   })
@@ -690,7 +686,7 @@ test "last year's transfer line is passed over if an earlier one for its feast a
     """
 
   with_tool(() => {
-    expect run_under_ranks(lines, 2028) == CommandResult {
+    expect run_with(three_ranks, lines, 2028) == CommandResult {
       stdout: """
         Wrote 2028.ics with 3 events, and 12 monthly lists.
         2028-clashes.txt explains 2 clashes.
@@ -703,7 +699,7 @@ test "last year's transfer line is passed over if an earlier one for its feast a
 
 test "a year in which no line is due is refused" with scenarios {
   with_tool(() => {
-    expect first_mistake("observance St Oswald | on 29 Feb | rank Feast", 2027)
+    expect refusal(three_ranks, "observance St Oswald | on 29 Feb | rank Feast", 2027)
       == "there are no events in 2027, so nothing was written"
   })
 }
