@@ -89,7 +89,7 @@ test "two lines that would share an identifier are refused" {
     == ["8: a calendar couldn't tell \"Mass\" on 2028-01-02 from the one on line 7, {needs_an_id}"]
 }
 
-test "the later line is refused, and the message names the later event if both are in the year" {
+test "of two namesakes in one year, the later line is refused and the later event is named" {
   lines = "service Fair | on 1 Jun | 9:00\nservice FAIR | on 1 May | 9:00"
   expect mistakes_in(file_with(lines), 2028)
     == ["7: a calendar couldn't tell \"Fair\" on 2028-06-01 from the one on line 6, {needs_an_id}"]
@@ -110,7 +110,7 @@ test "two events that are four years apart can't share an identifier, and no oth
   }
 }
 
-test "nor can two on every lines, when a clash carries one over the new year" {
+test "two every lines can't share an identifier when a clash carries one over the new year" {
   lines = """
     observance Twin | every day | in 31 Dec 2027 | rank Festival | unlisted
       service Mass | 9:00

@@ -23,13 +23,13 @@ test "a change keeps what it doesn't give, and the day is put in order again" {
     ]
 }
 
-test "a run includes both its ends" {
+test "a cancel line's run of days includes both its ends" {
   events = agenda_of("{st_annes}\ncancel Evensong | in 1 Aug 2027 to 15 Aug 2027", 2027).events
   expect events.filter(it => it.amended is not none).map(it => "{it.date.day}").join(" ")
     == "1 8 15"
 }
 
-test "lines go by the calendar as it was before any of them, so two services can swap" {
+test "change lines go by the calendar as it was before any of them, so two services can swap" {
   lines = """
     change Evensong | on 7 Mar 2027 | to 14 Mar 2027 | at the Hall
     change Evensong | on 14 Mar 2027 | to 7 Mar 2027
@@ -55,19 +55,19 @@ test "a service can move to a day whose observance would replace it, and the rep
     ]
 }
 
-test "a line that matches two services on one day is refused" {
+test "a cancel line that matches two services on one day is refused" {
   expect mistakes_in("{st_annes}\ncancel Mass | in 28 Mar 2027 to 4 Apr 2027", 2027) == [
     `13: it matches both "Mass" (line 5) and "Mass" (line 6) on Sunday 4 April 2027, so choose one by its start or its id, as in | usually 10:30 or | id early`,
   ]
 }
 
-test "a line that matches two is told so, even if an earlier line has one of them" {
+test "a change line that matches two services is told so, even if an earlier line has one of them" {
   lines = "cancel Mass | on 7 Mar 2027 | id early\nchange Mass | on 7 Mar 2027 | 11:00"
   expect mistakes_in("{st_annes}\n{lines}", 2027) is [mistake]
     and mistake.starts_with("14: it matches both")
 }
 
-test "each later line that touches the same service on the same day is refused" {
+test "each later change line that touches the same service on the same day is refused" {
   expect mistakes_in(
     """
       {st_annes}
@@ -83,7 +83,7 @@ test "each later line that touches the same service on the same day is refused" 
     ]
 }
 
-test "a line that touches nothing is refused, if all its days are in the year" {
+test "a cancel line that touches nothing is refused, if all its days are in the year" {
   expect mistakes_in(
     """
       {st_annes}
@@ -102,7 +102,7 @@ test "a line that touches nothing is refused, if all its days are in the year" {
     ]
 }
 
-test "another year's mistakes aren't this one's" {
+test "a mistaken cancel line is refused only in its own year" {
   lines = """
     cancel Mass | on 26 Dec 2027
     cancel Mass | on 26 Dec 2027 | id early

@@ -19,7 +19,7 @@ test "a vigil runs past midnight, and past a change of the clocks" {
   expect in_utc("2027-03-27", "23:00-03:00") == "27 23:00 to 28 02:00"
 }
 
-test "a time that's skipped or comes twice" {
+test "a start that's skipped is put forward, and one that comes twice is the first" {
   expect in_utc("2027-03-28", "01:30-02:15") == "28 01:30 to 28 02:15"
   expect in_utc("2027-10-31", "01:30") == "31 00:30 to 31 01:30"
 }

@@ -33,7 +33,7 @@ test "a weekday is found from the shifted date on, even in the next year" {
     == "2028-02-29"
 }
 
-test "some years don't have the anchor" {
+test "a leap day, or a date with its own year, has no day in other years" {
   expect shown(DateRule { anchor: :yearly(2, 29) }, 2028) == "2028-02-29"
   expect shown(DateRule { anchor: :yearly(2, 29) }, 2100) == "none"
   expect shown(DateRule { anchor: :once(easter(2028)) }, 2028) == "2028-04-16"

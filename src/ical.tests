@@ -4,7 +4,7 @@ import ./samples
 
 // The identifiers were worked out apart from this code. If they change, every subscriber gets
 // duplicates.
-test "a whole calendar" {
+test "a whole calendar is written exactly, with the identifiers that subscribers already hold" {
   typed = samples.file_with("""
     observance Great | on 31 Jul | rank Principal | unlisted
     observance Joachim, Anne | on 31 Jul | rank Festival

@@ -720,7 +720,8 @@ test "a cancel or change line with nothing to touch in the year isn't due" with 
 
 // The command line and the disk
 
-test "a wrong command line, a missing file and a folder that can't be made" with scenarios {
+test "a wrong command line or a missing file exits with 2, and a folder that can't be made with 3"
+    with scenarios {
   with_tool(() => {
     expect run_command("--help").stdout.contains("usage")
     expect run_command("in 28 -o out").stderr.contains("has to be from 1583 to 9990")

@@ -26,7 +26,7 @@ test "a feast in the Triduum waits until after Easter" {
     == "3/25 Triduum, 3/26 Triduum, 3/27 Triduum, 3/28 Triduum, 3/29 Annunciation"
 }
 
-test "of two that wait, the one that was due first goes first" {
+test "of two observances that wait, the one that was due first goes first" {
   lines = """
     observance Later | on 2 May | rank Festival
     observance Earlier | on 1 May | rank Festival
@@ -96,7 +96,7 @@ test "the transfer lines of both years count for a transfer across their new yea
   expect place(parish, 2027).holder(new_year)?.observance.label.name == "Sylvester"
 }
 
-test "another year's line that can't be carried out is passed over, and so is one that relied on it" {
+test "another year's transfer line that fails is passed over, and so is one that relied on it" {
   lines = """
     observance Great | on 1 May 2027 | rank Principal
     observance A | on 30 Dec 2027 | rank Festival

@@ -323,7 +323,7 @@ test "a run that's counted from Easter only goes into the next year if it begins
   check_run_from_easter(first, last)
 }
 
-test "so does one whose ends are on Easter Day or next to it" {
+test "a run with both ends within a day of Easter goes into the next year only if it begins after it" {
   check_run_from_easter(each(-1..=1), each(-1..=1))
 }
 

@@ -4,20 +4,20 @@ fn date_of(phrase: Str) -> Text {
   if rule.for_year(2028) is some(date) { "{date}" } else { "none" }
 }
 
-test "fixed dates" {
+test "a fixed date is read with its day or its month first, and with or without a year" {
   expect date_of(each("25 Dec", "25th  DECEMBER", "Dec 25", "25 Dec 2028")) == "2028-12-25"
   expect date_of("25 Dec 2027") == "none"
   expect date_of("29 Feb") == "2028-02-29"
   expect date_of("1 Mar - 1") == "2028-02-29"
 }
 
-test "dates counted from Easter" {
+test "a date is counted from Easter in days or in weekdays" {
   expect date_of("Easter") == "2028-04-16"
   expect date_of(each("easter+49", "Easter + 49", "7th Sunday after Easter")) == "2028-06-04"
   expect date_of(each("Easter-46", "Easter – 46", "7th Wednesday before Easter")) == "2028-03-01"
 }
 
-test "weekdays near a date" {
+test "a weekday is found before, after or nearest a date" {
   // 1 October 2028 is a Sunday.
   expect date_of("Sunday after 1 Oct") == "2028-10-08"
   expect date_of("Sunday before 1 Oct") == "2028-09-24"
@@ -27,7 +27,7 @@ test "weekdays near a date" {
   expect date_of("fourth Sunday before 25 Dec") == "2028-12-03"
 }
 
-test "weekdays of a month" {
+test "a weekday is found by its place in a month" {
   expect date_of("first Sunday of Oct") == "2028-10-01"
   expect date_of("4th Saturday in October") == "2028-10-28"
   expect date_of("last Tuesday of Oct") == "2028-10-31"
@@ -123,7 +123,7 @@ test "however a run of days is typed, it's read as those days or refused" (
   }
 }
 
-test "days of the week" {
+test "days of the week are read singly, in lists, in runs and by week of the month" {
   expect read_repeat(each("Sunday", "sundays", "Sun, Sun")) == :weekly([:sunday])
   expect read_repeat("Tues,Thurs and Sat") == :weekly([:tuesday, :thursday, :saturday])
   expect read_repeat(each("Sat to Mon", "Sat-Mon")) == :weekly([:saturday, :sunday, :monday])
@@ -134,7 +134,7 @@ test "days of the week" {
   ) fails Mistake { .. }
 }
 
-test "times" {
+test "times are read on the 24-hour clock, with or without an end" {
   expect "{read_times("9:05")}" == "09:05"
   expect "{read_times(each("0:00-23:59", "00:00 to 23:59", "0:00–23:59"))}" == "00:00–23:59"
   expect read_times("9:05").minutes() == 60

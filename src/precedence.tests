@@ -47,7 +47,9 @@ fn day_by_day(bids: [Bid]) -> List<Size?> {
   days
 }
 
-test "matches a model that goes day by day" (drawn: List<(DayOfWeek, SmallRank, Bool)>) {
+test "bids are settled as in a model that goes day by day" (
+  drawn: List<(DayOfWeek, SmallRank, Bool)>,
+) {
   bids = drawn.map(((due, rank, moves)) => Bid { due, rank, moves })
   expect settle(bids, 3, 7).days == day_by_day(bids)
 }

@@ -54,7 +54,7 @@ test "a season doesn't wait four years for a leap day" {
   expect days_in(2029, sundays_in(Season.new(day_after, fixed(2, 29)))) == ""
 }
 
-test "weeks of the month" {
+test "a monthly schedule has the weeks of the month that it names" {
   expect days_in(2028, Schedule { days: :monthly([:fifth], :tuesday) }) == "2/29 5/30 8/29 10/31"
 
   spring = Season.new(fixed(2, 1), fixed(3, 31))

@@ -9,7 +9,7 @@ const feasts = """
   observance Martyr | on 10 Aug | rank Festival
   """
 
-test "a line is refused unless it names one observance that's due, and that no earlier line has" {
+test "a transfer line has to name one observance that's due, and that no earlier line has" {
   expect mistakes_in(
     """
       {feasts}
@@ -33,7 +33,7 @@ test "a line is refused unless it names one observance that's due, and that no e
 
 const never_displaces = "and a transfer never displaces an equal or a higher rank"
 
-test "a line is refused if an equal or a higher rank has its day" {
+test "a transfer line is refused if an equal or a higher rank has its day" {
   (to, holder) = each(
     ("1 May", `Saturday 1 May 2027 is taken by "Great" (line 6)`),
     ("10 Aug", `Tuesday 10 August 2027 is taken by "Martyr" (line 9)`),
@@ -47,7 +47,7 @@ test "a line is refused if an equal or a higher rank has its day" {
     == ["10: {holder}, {never_displaces}"]
 }
 
-test "of two lines to one day, the lower rank's is refused, and in a tie the later" {
+test "of two transfer lines to one day, the lower rank's is refused, and in a tie the later" {
   (second, refused, holder) = each(
     ("Patron | on 26 Jul", 11, `"Martyr" (line 9), which line 10`),
     ("Great | on 1 May", 10, `"Great" (line 6), which line 11`),
@@ -73,7 +73,7 @@ test "a weekly observance can't be transferred onto its own next day" {
     and mistake.starts_with(`7: Saturday 8 May 2027 is taken by "Our Lady" (line 6)`)
 }
 
-test "another year's mistakes aren't this one's" {
+test "a transfer line that can't be carried out is refused only in its own year" {
   typed = """
     {feasts}
     transfer Nobody | on 26 Jul 2027 | to 25 Jul 2027
@@ -85,7 +85,7 @@ test "another year's mistakes aren't this one's" {
   expect mistakes_in(typed, each(1583, 2026, 2028, 9990)).is_empty()
 }
 
-test "a line is refused for a day that goes to an equal from last year, by last year's lines" {
+test "last year's transfer lines decide whether an equal from that year has the day that's asked for" {
   typed = """
     {heading}
     observance Great | on 31 Dec | rank Principal
