@@ -7,11 +7,43 @@ import ./amendments
 import ./clock
 import ./dates { day_and_month, in_words, with_year }
 import ./event { Event }
+import ./not_due
 import ./observances { Placement, Placements }
 import ./parish { Amendment, Label, Parish, Times, Transfer }
 import ./schedule { Span }
 
 pub data Clash { date: Date, lines: List<Text> }
+
+pub data Note { clashes: List<Clash>, changes: List<Text>, not_due: List<not_due.Line> }
+
+pub fn gather(parish: Parish, placements: Placements, agenda: Agenda) -> Note {
+  from parish
+
+  Note {
+    clashes: find(parish, placements, agenda),
+    changes: changes(agenda.events),
+    not_due: not_due.find(parish, placements, agenda.events),
+  }
+}
+
+pub fn render(parish: Parish, year: dates.Year, note: Note) -> Text {
+  claim every clash in note.clashes { result.contains("- {clash.lines.join("\n  ")}\n") }
+  claim every change in note.changes { result.contains("- {change}\n") }
+  claim every line in note.not_due { result.contains("- {line.title()} (line {line.number()})\n") }
+
+  clashes = note.clashes
+  var text = "{parish.name}: {clashes.size.with_noun("clash", "clashes")} in {year}\n"
+  for i, clash in clashes {
+    if i == 0 or clashes[i - 1].date != clash.date { text.add("\n{in_words(clash.date)}\n") }
+    text.add("- {clash.lines.join("\n  ")}\n")
+  }
+
+  if not note.changes.is_empty() { text.add("\nChanges in {year}\n") }
+  for change in note.changes { text.add("- {change}\n") }
+  if not note.not_due.is_empty() { text.add("\nNot due in {year}\n") }
+  for line in note.not_due { text.add("- {line.title()} (line {line.number()})\n") }
+  text
+}
 
 // In order of date.
 pub fn find(parish: Parish, placements: Placements, agenda: Agenda) -> List<Clash> {
@@ -37,7 +69,7 @@ pub fn find(parish: Parish, placements: Placements, agenda: Agenda) -> List<Clas
 
   var clashes = List<Clash>()
   for placement in placements.all {
-    if is_of_year(placement, placements.year) and placement.kept_on != placement.due.date {
+    if placement.is_of(placements.year) and placement.kept_on != placement.due.date {
       clashes.push(lost_day(parish, placements, placement))
     }
   }
@@ -61,99 +93,6 @@ pub fn changes(events: [Event]) -> List<Text> {
   touched.sorted_by(event => event.old_order()).map(event => describe_change(event))
 }
 
-// The observances and unindented services that are due on no day of the year, and aren't moved into
-// it, the `cancel` and `change` lines that touch none of its events, and other years' `transfer`
-// lines.
-pub fn not_due(parish: Parish, placements: Placements, events: [Event]) -> List<Label> {
-  claim result.map(label => label.line).is_sorted()
-  claim every label in result {
-    (any it in parish.observances { it.label == label and not touches_year(placements, label) })
-      or (any it in parish.services {
-        it.service.label == label and it.schedule.occurrences(placements.year).is_empty()
-      })
-      or (any it in parish.amendments { label_of(it) == label and not is_used(it, events) })
-      or any it in parish.transfers {
-        transfer_label(it) == label and not placements.year.has(it.due)
-      }
-  }
-
-  claim every it in parish.observances {
-    result.has(it.label) or touches_year(placements, it.label)
-  }
-
-  claim every it in parish.services {
-    result.has(it.service.label) or not it.schedule.occurrences(placements.year).is_empty()
-  }
-
-  claim every it in parish.amendments { result.has(label_of(it)) or is_used(it, events) }
-  claim every it in parish.transfers {
-    result.has(transfer_label(it)) or placements.year.has(it.due)
-  }
-
-  present = observances_of_year(placements)
-  feasts = parish.observances.filter(it => not present.has(it.label))
-  services = parish.services.filter(it => it.schedule.occurrences(placements.year).is_empty())
-  used = Set.of(events.filter_map(event => event.amended?.by))
-  unused = parish.amendments.filter(it => not used.has(it))
-  of_other_years = transfers_of_other_years(parish, placements.year)
-  labels = feasts.map(it => it.label)
-    + services.map(it => it.service.label)
-    + unused.map(it => label_of(it))
-    + of_other_years
-  sorted = labels.sorted_by(label => label.line)
-
-  // Saying where each label came from spares the prover a long search.
-  prove every label in sorted {
-    (any it in feasts { it.label == label })
-      or (any it in services { it.service.label == label })
-      or (any it in unused { label_of(it) == label })
-      or any it in parish.transfers {
-        transfer_label(it) == label and not placements.year.has(it.due)
-      }
-  }
-
-  sorted
-}
-
-fn label_of(amendment: Amendment) -> Label {
-  kind = if amendment.cancels() { "cancel" } else { "change" }
-  Label { line: amendment.line, name: "{kind} {amendment.name}", id: "" }
-}
-
-fn transfers_of_other_years(parish: Parish, year: Span) -> List<Label> {
-  claim every label in result {
-    any it in parish.transfers { transfer_label(it) == label and not year.has(it.due) }
-  }
-
-  claim every it in parish.transfers { result.has(transfer_label(it)) or year.has(it.due) }
-
-  parish.transfers.filter(it => not year.has(it.due)).map(it => transfer_label(it))
-}
-
-fn transfer_label(transfer: Transfer) -> Label {
-  Label { line: transfer.line, name: "transfer {transfer.name}", id: "" }
-}
-
-fn observances_of_year(placements: Placements) -> Set<Label> {
-  claim every label: Label { result.has(label) == touches_year(placements, label) }
-
-  var labels = Set<Label>()
-  for at, placement in placements.all {
-    invariant every label in labels { touches_year(placements, label) }
-    invariant every done in placements.all[..at] {
-      if is_of_year(done, placements.year) { labels.has(done.observance.label) }
-    }
-
-    if is_of_year(placement, placements.year) { labels.add(placement.observance.label) }
-  }
-
-  labels
-}
-
-fn is_of_year(placement: Placement, year: Span) -> Bool {
-  year.has(placement.due.date) or (placement.kept_on is some(date) and year.has(date))
-}
-
 // Each observance is an event or is in the note, unless it's unlisted and keeps its day.
 pub proof fn no_observance_is_lost(
   parish: Parish,
@@ -164,8 +103,8 @@ pub proof fn no_observance_is_lost(
   claim if agenda.draw_up(parish, placements) returns settled
       and amendments.apply(parish, placements.year, settled) returns planned
       and find(parish, placements, planned) returns clashes
-      and not_due(parish, placements, planned.events) returns absent {
-    absent.has(typed.label)
+      and not_due.find(parish, placements, planned.events) returns absent {
+    absent.has(:observance(typed))
       or (any event in planned.events { event.label == typed.label })
       or any it in placements.all {
         it.observance.label == typed.label
@@ -188,8 +127,8 @@ pub proof fn no_service_is_lost(
   claim if agenda.draw_up(parish, placements) returns settled
       and amendments.apply(parish, placements.year, settled) returns planned
       and find(parish, placements, planned) returns clashes
-      and not_due(parish, placements, planned.events) returns absent {
-    absent.has(typed.service.label)
+      and not_due.find(parish, placements, planned.events) returns absent {
+    absent.has(:service(typed))
       or (any event in planned.events { event.label == typed.service.label })
       or any it in planned.replaced {
         it.service == typed.service and clashes.has(replaced_service(parish, placements, it))
@@ -212,8 +151,9 @@ pub proof fn no_amendment_is_lost(
   typed: Amendment,
 ) {
   require parish.amendments.has(typed)
-  claim if changes(events) returns changed and not_due(parish, placements, events) returns absent {
-    absent.has(label_of(typed)) or any event in events {
+  claim if changes(events) returns changed
+      and not_due.find(parish, placements, events) returns absent {
+    absent.has(:amendment(typed)) or any event in events {
       event.amended?.by == typed and changed.has(describe_change(event))
     }
   }
@@ -229,37 +169,13 @@ pub proof fn no_transfer_is_lost(
   require parish.transfers.has(typed)
   claim if observances.place(parish, year) returns placements
       and find(parish, placements, planned) returns clashes
-      and not_due(parish, placements, planned.events) returns absent {
+      and not_due.find(parish, placements, planned.events) returns absent {
     if typed.due.year == year {
       any clash in clashes { tells_of(clash, typed) }
     } else {
-      absent.has(transfer_label(typed))
+      absent.has(:transfer(typed))
     }
   }
-}
-
-pub fn render(
-  parish: Parish,
-  year: dates.Year,
-  clashes: [Clash],
-  changed: [Text],
-  absent: [Label],
-) -> Text {
-  claim every clash in clashes { result.contains("- {clash.lines.join("\n  ")}\n") }
-  claim every change in changed { result.contains("- {change}\n") }
-  claim every label in absent { result.contains("- {label.name} (line {label.line})\n") }
-
-  var note = "{parish.name}: {clashes.size.with_noun("clash", "clashes")} in {year}\n"
-  for i, clash in clashes {
-    if i == 0 or clashes[i - 1].date != clash.date { note.add("\n{in_words(clash.date)}\n") }
-    note.add("- {clash.lines.join("\n  ")}\n")
-  }
-
-  if not changed.is_empty() { note.add("\nChanges in {year}\n") }
-  for change in changed { note.add("- {change}\n") }
-  if not absent.is_empty() { note.add("\nNot due in {year}\n") }
-  for label in absent { note.add("- {label.name} (line {label.line})\n") }
-  note
 }
 
 fn lost_day(parish: Parish, placements: Placements, loser: Placement) -> Clash {
@@ -417,17 +333,4 @@ spec fn needs_explaining(placement: Placement, year: Span) -> Bool {
 
 spec fn tells_of(clash: Clash, transfer: Transfer) -> Bool {
   clash.date == transfer.due and any it in clash.lines { it == "Line {transfer.line} asks for it." }
-}
-
-spec fn is_used(amendment: Amendment, events: [Event]) -> Bool {
-  any event in events { event.amended is some(it) and it.by == amendment }
-}
-
-// The observance is due in the year, or kept in it.
-spec fn touches_year(placements: Placements, label: Label) -> Bool {
-  (first, last) = (placements.year.first, placements.year.last)
-  any it in placements.all {
-    it.observance.label == label
-      and (first <= it.due.date <= last or (it.kept_on is some(date) and first <= date <= last))
-  }
 }

@@ -1,15 +1,6 @@
 import time
-import ./outputs
 import ./readers
-import ./samples { parish_with }
-
-fn note_for(year: dates.Year, lines: Str) -> Text {
-  parish = parish_with(lines)
-  outputs.Plan { placements, agenda: planned } = outputs.plan(parish, year)
-  clashes = find(parish, placements, planned)
-  absent = not_due(parish, placements, planned.events)
-  render(parish, year, clashes, changes(planned.events), absent).trim_end()
-}
+import ./samples { note_for }
 
 test "a transfer is explained, with the days that it passes and all that it displaces" {
   expect note_for(2027, """
@@ -222,30 +213,6 @@ test "clashes of every kind are in order of date, and a day's lost services in o
   expect entries.map(entry => entry.cut(' ').0).join(" ") == "Bells Lauds Vespers Saint"
 }
 
-test "lines that aren't due are listed in the file's order, but none that's lost or moved" {
-  note = note_for(2027, """
-    observance Hidden | on 29 Feb | rank Memorial | unlisted
-    service Last Year | on 1 May 2026 | 9:00
-    observance Next Year | on 1 May 2028 | rank Festival
-    observance Great | on 31 Dec | rank Principal | unlisted
-      service High Mass | 11:00
-    observance Dropped | on 31 Dec | rank Memorial
-    observance Moved Out | on 31 Dec 2027 | rank Festival
-    observance Moved In | on 31 Dec 2026 | rank Festival
-    observance Dropped Before | on 31 Dec 2026 | rank Memorial
-    service Replaced | on 31 Dec | 9:00 | rank Memorial
-    service Squeezed Out | every day | in Easter + 1 to 25 Mar | 9:00
-    """)
-  expect note.starts_with("St Anne's: 4 clashes in 2027\n")
-  expect note.cut_text("\n\nNot due in 2027\n").1 == """
-    - Hidden (line 6)
-    - Last Year (line 7)
-    - Next Year (line 8)
-    - Dropped Before (line 14)
-    - Squeezed Out (line 16)
-    """
-}
-
 test "changes come between the clashes and the lines that aren't due, in their old order" {
   expect note_for(2027, """
     change Mass | on 14 Mar 2027 | to 1 Mar 2027 | 7:00
@@ -325,23 +292,6 @@ test "an overlap across the new year goes by last year's final night as changed"
   } else {
     expect clashes is [clash] and clash.contains("Mass at 00:30 (line 7) overlaps {overlapped}")
   }
-}
-
-test "another year's transfer line isn't due, whether or not it could be carried out" {
-  expect note_for(2027, """
-    transfer st  anne | on 26 Jul 2028 | to 23 Jul 2028
-    observance St Anne | on 26 Jul | rank Festival
-    service Confirmation | on 1 May 2072 | 15:00
-    transfer Nobody | on 26 Jul 2026 | to 25 Jul 2026
-    """)
-    == """
-      St Anne's: 0 clashes in 2027
-
-      Not due in 2027
-      - transfer st anne (line 6)
-      - Confirmation (line 8)
-      - transfer Nobody (line 9)
-      """
 }
 
 test "a transfer line is one clash under its old day, and what it displaces is explained" {

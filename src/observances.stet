@@ -16,6 +16,11 @@ pub data Placement {
 
 pub fn Placement.is_transferred(self) -> Bool { @kept_on is some(day) and day != @due.date }
 
+// Whether it's due in the year or kept in it.
+pub fn Placement.is_of(self, year: Span) -> Bool {
+  year.has(@due.date) or (@kept_on is some(date) and year.has(date))
+}
+
 pub type Placements {
   pub readonly year: Span,
   pub readonly period: Span,  // The year, with the one before and the one after.

@@ -6,6 +6,7 @@ import ./clash_note
 import ./dates
 import ./ical
 import ./month_page
+import ./not_due
 import ./observances { Placements }
 import ./parish { Parish }
 import ./parish_file
@@ -24,9 +25,15 @@ pub fn make(typed: [u8], year: dates.Year, now: Moment) -> Outputs {
     placed = observances.place(source, year)
     drawn_up = amendments.apply(source, placed.year, agenda.draw_up(source, placed))
     found = clash_note.find(source, placed, drawn_up)
-    absent = clash_note.not_due(source, placed, drawn_up.events)
-    note = clash_note.render(source, year, found, clash_note.changes(drawn_up.events), absent)
-    result.files.any(file => file.name == "{year}-clashes.txt" and file.contents == note)
+    absent = not_due.find(source, placed, drawn_up.events)
+    entries = clash_note.Note {
+      clashes: found,
+      changes: clash_note.changes(drawn_up.events),
+      not_due: absent,
+    }
+
+    note_text = clash_note.render(source, year, entries)
+    result.files.any(file => file.name == "{year}-clashes.txt" and file.contents == note_text)
       and any file in result.files {
         file.name == "{year}.ics" and ical.lists(file.contents.bytes, source, year, drawn_up.events)
       }
@@ -41,18 +48,13 @@ pub fn make(typed: [u8], year: dates.Year, now: Moment) -> Outputs {
   parish = parish_file.read(typed)
   Plan { placements, agenda: planned } = plan(parish, year)
   if planned.events.is_empty() { fail EmptyYear {} }
-  clashes = clash_note.find(parish, placements, planned)
-  changes = clash_note.changes(planned.events)
-  not_due = clash_note.not_due(parish, placements, planned.events)
+  note = clash_note.gather(parish, placements, planned)
 
   calendar_name = "{year}.ics"
   note_name = "{year}-clashes.txt"
   var files: List<OutputFile> = [
     OutputFile { name: calendar_name, contents: ical.render(parish, year, planned.events, now) },
-    OutputFile {
-      name: note_name,
-      contents: clash_note.render(parish, year, clashes, changes, not_due),
-    },
+    OutputFile { name: note_name, contents: clash_note.render(parish, year, note) },
   ]
 
   for number in 1..=12 {
@@ -63,16 +65,16 @@ pub fn make(typed: [u8], year: dates.Year, now: Moment) -> Outputs {
 
   var summary = """
     Wrote {calendar_name} with {planned.events.size.with_noun("event", "events")}, and 12 monthly lists.
-    {note_name} explains {clashes.size.with_noun("clash", "clashes")}.
+    {note_name} explains {note.clashes.size.with_noun("clash", "clashes")}.
     """
 
-  if not changes.is_empty() {
+  if not note.changes.is_empty() {
     cancelled = planned.events.count(event => event.is_cancelled())
-    summary.add("\nServices: {cancelled} cancelled, {changes.size - cancelled} changed.")
+    summary.add("\nServices: {cancelled} cancelled, {note.changes.size - cancelled} changed.")
   }
 
-  if not not_due.is_empty() {
-    count = not_due.size.with_noun("line that isn't", "lines that aren't")
+  if not note.not_due.is_empty() {
+    count = note.not_due.size.with_noun("line that isn't", "lines that aren't")
     summary.add("\n{note_name} also lists {count} due.")
   }
 

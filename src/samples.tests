@@ -1,5 +1,6 @@
 // Helpers that the tests of several modules share.
 import ./agenda { Agenda }
+import ./clash_note
 import ./dates
 import ./outputs
 import ./parish { Parish }
@@ -37,6 +38,14 @@ pub const st_annes = """
 pub fn agenda_of(typed: Str, year: dates.Year) -> Agenda {
   parish = parish_file.read(typed)
   outputs.plan(parish, year).agenda
+}
+
+// Unlike the command, it gives a note for a year with no events too.
+pub fn note_for(year: dates.Year, lines: Str) -> Text {
+  parish = parish_with(lines)
+  planned = outputs.plan(parish, year)
+  clash_note.render(parish, year, clash_note.gather(parish, planned.placements, planned.agenda))
+    .trim_end()
 }
 
 // Each mistake as its line and its message, such as "7: it holds a control character". Without a
