@@ -1,7 +1,6 @@
 // Tells the person who keeps the file of the year's clashes and changes, and each line that isn't
 // due.
 import time { Date }
-import unicode
 import ./agenda { Agenda, Replaced }
 import ./amendments
 import ./clock
@@ -9,6 +8,7 @@ import ./dates { day_and_month, in_words, with_year }
 import ./event { Event }
 import ./not_due
 import ./observances { Placement, Placements }
+import ./overlaps { Overlap }
 import ./parish { Amendment, Label, Parish, Times, Transfer }
 import ./schedule { Span }
 
@@ -75,9 +75,10 @@ pub fn find(parish: Parish, placements: Placements, agenda: Agenda) -> List<Clas
   }
 
   clashes.append(agenda.replaced.map(replaced => replaced_service(parish, placements, replaced)))
-  overlapping = overlaps(amendments.eve_of_year(parish, placements) + agenda.events)
-  clashes.append(overlapping.filter(clash => placements.year.has(clash.date)))
-  clashes.append(agenda.events.filter_map(event => clock_change(parish, event)))
+  from_eve = amendments.eve_of_year(parish, placements) + agenda.events
+  overlapping = overlaps.find(from_eve).filter(it => placements.year.has(it.later.event.date))
+  clashes.append(overlapping.map(overlap => overlapping_service(overlap)))
+  clashes.append(agenda.events.filter_map(event => odd_start(parish, event)))
   clashes.sort_by(clash => clash.date)
   clashes
 }
@@ -250,42 +251,21 @@ fn replaced_service(parish: Parish, placements: Placements, replaced: Replaced) 
   }
 }
 
-// A service's end, in minutes since 1970 by the parish's clock, and the words for it.
-data Booking { end: Int, description: Text }
-
-// Ranks don't settle these, so both services stay. An end that wasn't typed isn't guessed at.
-fn overlaps(events: [Event]) -> List<Clash> {
-  var clashes = List<Clash>(), last_to_end = Map<Text, Booking>()
-  for event in events {
-    times = event.times else continue
-    if event.is_cancelled() { continue }
-    start = event.date.day_number() * parish.minutes_per_day + times.start
-    end = start + if times.end is none { 1 } else { times.minutes() }
-    booking = Booking { end, description: describe_service(event.label, times) }
-    place = unicode.name_key(event.place else "")
-    if last_to_end.get(place) is some(earlier) and start < earlier.end {
-      overlap = "{booking.description} overlaps {earlier.description}, in the same place."
-      clashes.push(Clash {
-        date: event.date,
-        lines: [overlap, "Both are listed, so please check."],
-      })
-
-      if end <= earlier.end { continue }
-    }
-
-    last_to_end[place] = booking
+// Ranks don't settle these, so both services stay.
+fn overlapping_service(overlap: Overlap) -> Clash {
+  later = describe_service(overlap.later.event.label, overlap.later.times)
+  earlier = describe_service(overlap.earlier.event.label, overlap.earlier.times)
+  Clash {
+    date: overlap.later.event.date,
+    lines: ["{later} overlaps {earlier}, in the same place.", "Both are listed, so please check."],
   }
-
-  clashes
 }
 
-fn clock_change(parish: Parish, event: Event) -> Clash? {
-  times = try event.times
-  if event.is_cancelled() { return none }
-  problem = match parish.zone.to_moment(clock.local_start(event.date, times)) {
-    :unique(_) => return none
-    :ambiguous(_, _) => "comes twice as the clocks go back. The calendar has the first"
-    :skipped(_, _) => "is skipped as the clocks go forward. The calendar puts it forward too"
+fn odd_start(parish: Parish, event: Event) -> Clash? {
+  times = try event.held_times()
+  problem = match try clock.change_at_start(parish.zone, event.date, times) {
+    :back => "comes twice as the clocks go back. The calendar has the first"
+    :forward => "is skipped as the clocks go forward. The calendar puts it forward too"
   }
 
   Clash {

@@ -14,7 +14,18 @@ pub fn start_and_end(parish_zone: Zone, date: Date, times: Times) -> (Moment, Mo
   (start, if end > start { end } else { start + length })
 }
 
-pub fn local_start(date: Date, times: Times) -> LocalTime {
+pub type ClockChange = back | forward
+
+// The change of the clocks that repeats or skips a service's start, if there is one.
+pub fn change_at_start(parish_zone: Zone, date: Date, times: Times) -> ClockChange? {
+  match parish_zone.to_moment(local_start(date, times)) {
+    :unique(_) => none
+    :ambiguous(_, _) => :back
+    :skipped(_, _) => :forward
+  }
+}
+
+fn local_start(date: Date, times: Times) -> LocalTime {
   LocalTime { date, time: time.TimeOfDay.from_ms_since_midnight(times.start * 60_000) }
 }
 

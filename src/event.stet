@@ -29,6 +29,11 @@ pub fn Event.old_order(self) -> (Date, Int, Int) {
 
 pub fn Event.is_cancelled(self) -> Bool { @amended is some(it) and it.by.cancels() }
 
+// The times of a service that isn't cancelled.
+pub fn Event.held_times(self) -> Times? {
+  if @is_cancelled() { none } else { @times }
+}
+
 pub fn Event.title(self) -> Text {
   if @is_cancelled() { "Cancelled: {@label.name}" } else { @label.name }
 }
