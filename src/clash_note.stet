@@ -11,7 +11,7 @@ import ./event { Event }
 import ./not_due
 import ./observances { Placement, Placements }
 import ./overlaps { Overlap }
-import ./parish { Amendment, Label, Parish, Times, Transfer }
+import ./parish { Amendment, Label, Parish, Times, TransferLine }
 import ./schedule { Span }
 
 pub data Clash { date: Date, lines: List<Text> }
@@ -228,6 +228,6 @@ spec fn needs_explaining(placement: Placement, year: Span) -> Bool {
   kept_on != due and (year.first <= due <= year.last or year.first <= kept_on <= year.last)
 }
 
-spec fn tells_of(clash: Clash, transfer: Transfer) -> Bool {
+spec fn tells_of(clash: Clash, transfer: TransferLine) -> Bool {
   clash.date == transfer.due and any it in clash.lines { it == "Line {transfer.line} asks for it." }
 }

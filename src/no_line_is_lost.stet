@@ -73,7 +73,7 @@ pub proof fn no_transfer_is_lost(
   parish: Parish,
   year: dates.Year,
   planned: Agenda,
-  typed: Transfer,
+  typed: TransferLine,
 ) {
   require parish.transfers.has(typed)
   claim if observances.place(parish, year) returns placements

@@ -1,14 +1,14 @@
 // Finds the lines of the parish's file that have no bearing on a year.
 import ./event { Event }
 import ./observances { Placements }
-import ./parish { Amendment, Label, Observance, Parish, ScheduledService, Transfer }
+import ./parish { Amendment, Label, Observance, Parish, ScheduledService, TransferLine }
 
 // A line that may or may not be due. An indented service goes by its observance.
 pub type Line =
   | observance(read Observance)
   | service(read ScheduledService)
   | amendment(read Amendment)
-  | transfer(read Transfer)
+  | transfer(read TransferLine)
 
 pub fn Line.number(self) -> Int {
   match self {

@@ -1,7 +1,7 @@
 // Puts a parish's observances on the days of a year.
 import time { Date }
 import ./dates
-import ./parish { Label, Observance, Parish, Transfer }
+import ./parish { Label, Observance, Parish, TransferLine }
 import ./precedence { Bid }
 import ./schedule { Occurrence, Span }
 import ./transfers
@@ -11,7 +11,7 @@ pub data Placement {
   observance: read Observance,
   due: Occurrence,
   kept_on: Date?,
-  asked_by: Frozen<Transfer>? = none,  // The line that chose its day, if one did.
+  asked_by: Frozen<TransferLine>? = none,  // The line that chose its day, if one did.
 }
 
 pub fn Placement.is_transferred(self) -> Bool { @kept_on is some(day) and day != @due.date }
@@ -107,7 +107,7 @@ pub fn place(parish: Parish, year: dates.Year) -> Placements {
 }
 
 // An observance gets no day if its line asks for one that it can't have.
-fn place_with(parish: Parish, year: dates.Year, lines: [Transfer]) -> Placements {
+fn place_with(parish: Parish, year: dates.Year, lines: [TransferLine]) -> Placements {
   from parish
   claim result.year == schedule.whole_years(year, year)
   claim result.period == schedule.whole_years(year - 1, year + 1)

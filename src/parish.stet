@@ -12,7 +12,7 @@ pub data Parish {
   observances: List<Observance> = [],
   services: List<ScheduledService> = [],
   amendments: List<Amendment> = [],
-  transfers: List<Transfer> = [],
+  transfers: List<TransferLine> = [],
 }
 
 pub data Rank { name: Text, moves: Bool }
@@ -35,7 +35,7 @@ pub data Service { label: Label, times: Times, place: Text? = none }
 pub data ScheduledService { service: Service, schedule: Schedule, rank: Size? = none }
 
 // A `transfer` line. It's for the observance of its name that's due on `due`, before any clash.
-pub data Transfer { line: Int, name: Text, due: Date, to: Date }
+pub data TransferLine { line: Int, name: Text, due: Date, to: Date }
   where to != due and to.year == due.year
 
 // A `cancel` or `change` line. It's for the services of its name that are held on its days, and

@@ -4,7 +4,7 @@ import unicode
 import zone { Zone }
 import ./fields { Fields }
 import ./parish {
-  Amendment, Change, Label, Observance, Parish, Rank, ScheduledService, Service, Transfer,
+  Amendment, Change, Label, Observance, Parish, Rank, ScheduledService, Service, TransferLine,
 }
 import ./phrases { mistake }
 import ./schedule { Days, Schedule, Season, Span }
@@ -272,7 +272,7 @@ fn read_change(fields: Fields, days: Span) -> Change {
   change
 }
 
-fn read_transfer(line: Int, fields: Fields) -> Transfer {
+fn read_transfer(line: Int, fields: Fields) -> TransferLine {
   fields.allow_only(["on", "to"])
   due = phrases.read_day(fields.required("on", "on 26 Jul 2027"))
   to = phrases.read_day(fields.required("to", "to 25 Jul 2027"))
@@ -281,7 +281,7 @@ fn read_transfer(line: Int, fields: Fields) -> Transfer {
     fail mistake("an observance can only be transferred to a day in the same year, {due.year}")
   }
 
-  Transfer { line, name: fields.name, due, to }
+  TransferLine { line, name: fields.name, due, to }
 }
 
 fn Reader.read_schedule(self, fields: Fields) -> Schedule {

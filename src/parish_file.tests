@@ -487,7 +487,8 @@ test "a stand-in is refused, whatever is above its cancel line or between them" 
 
 test "a transfer line is read" {
   parish = read(heading + "Transfer St  Anne | to Sunday before 9 Mar 2027 | ON 9 Mar 2027")
-  expect parish.transfers == [Transfer { line: 2, name: "St Anne", due: march(9), to: march(7) }]
+  expect parish.transfers
+    == [TransferLine { line: 2, name: "St Anne", due: march(9), to: march(7) }]
 }
 
 test "a malformed transfer line is refused" {

@@ -44,7 +44,7 @@ pub fn settle(bids: [Bid], rank_count: Size, day_count: Size) -> Settlement {
     }
 
     settlement.give_own_days(bids, rank)
-    settlement.transfer(bids, rank)
+    settlement.give_later_days(bids, rank)
   }
 
   settlement
@@ -70,7 +70,7 @@ fn Settlement.give_own_days(edit self, bids: [Bid], rank: Size) {
   }
 }
 
-fn Settlement.transfer(edit self, bids: [Bid], rank: Size) {
+fn Settlement.give_later_days(edit self, bids: [Bid], rank: Size) {
   proved require is_one_to_one(bids, self), every bid in bids { bid.due < @holders.size }
   proved require every j in 0..bids.size {
     (if bids[j].rank <= rank { has_day_or_lost_fairly(bids, self, j) } else { @days[j] is none })

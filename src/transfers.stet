@@ -2,11 +2,11 @@
 import unicode
 import ./dates { in_words }
 import ./observances { Placement, Placements }
-import ./parish { Transfer }
+import ./parish { TransferLine }
 import ./parish_file { LineMistake, Mistakes }
 
 // Gives each line to the observance that it names, unless it names two or an earlier line has it.
-pub fn attach(lines: [Transfer], edit all: List<Placement>) {
+pub fn attach(lines: [TransferLine], edit all: List<Placement>) {
   proved require every it in all { it.asked_by is none }
   claim is_attached(lines, old all, all)
 
@@ -17,7 +17,7 @@ pub fn attach(lines: [Transfer], edit all: List<Placement>) {
   }
 }
 
-pub fn check(lines: [Transfer], placements: Placements) {
+pub fn check(lines: [TransferLine], placements: Placements) {
   claim succeeds == every line in lines { is_carried_out(line, placements.all) }
 
   var mistakes = List<LineMistake>()
@@ -31,7 +31,7 @@ pub fn check(lines: [Transfer], placements: Placements) {
 }
 
 // Why a line that `attach` was given isn't carried out, if it isn't.
-pub fn objection(line: Transfer, placements: Placements) -> Text? {
+pub fn objection(line: TransferLine, placements: Placements) -> Text? {
   claim (result is none) == is_carried_out(line, placements.all)
 
   named = match named_by(line, placements.all) {
@@ -48,7 +48,7 @@ pub fn objection(line: Transfer, placements: Placements) -> Text? {
 }
 
 // Returns positions in `all`.
-fn named_by(line: Transfer, all: [Placement]) -> List<Size> {
+fn named_by(line: TransferLine, all: [Placement]) -> List<Size> {
   claim every at in result { at < all.size and names(line, all[at]) }
   claim every at, it in all {
     if names(line, it) { result.has(at) }
@@ -69,7 +69,7 @@ fn named_by(line: Transfer, all: [Placement]) -> List<Size> {
   named
 }
 
-fn matches_none(line: Transfer) -> Text {
+fn matches_none(line: TransferLine) -> Text {
   "no observance called \"{line.name}\" is due on {in_words(line.due)}, before any clash"
 }
 
@@ -77,11 +77,11 @@ fn matches_two(one: Placement, other: Placement) -> Text {
   "it matches both {describe(one)} and {describe(other)} on {in_words(one.due.date)}, so rename one, and keep its old name as its id"
 }
 
-fn is_taken(named: Placement, earlier: Transfer) -> Text {
+fn is_taken(named: Placement, earlier: TransferLine) -> Text {
   "{describe(named)} on {in_words(earlier.due)} is already transferred by line {earlier.line}"
 }
 
-fn would_displace(line: Transfer, holder: Placement) -> Text {
+fn would_displace(line: TransferLine, holder: Placement) -> Text {
   cause = if holder.asked_by is some(other) {
     ", which line {other.line} transfers there"
   } else if holder.is_transferred() {
@@ -97,13 +97,13 @@ fn describe(placement: Placement) -> Text {
   "\"{placement.observance.label.name}\" (line {placement.observance.label.line})"
 }
 
-pub spec fn names(line: Transfer, placement: Placement) -> Bool {
+pub spec fn names(line: TransferLine, placement: Placement) -> Bool {
   placement.due.date == line.due
     and unicode.name_key(placement.observance.label.name) == unicode.name_key(line.name)
 }
 
 // The line names just one observance, which it has moved to the day that it asks for.
-pub spec fn is_carried_out(line: Transfer, all: [Placement]) -> Bool {
+pub spec fn is_carried_out(line: TransferLine, all: [Placement]) -> Bool {
   any at, it in all {
     names(line, it)
       and it.asked_by?.value == line
@@ -113,12 +113,12 @@ pub spec fn is_carried_out(line: Transfer, all: [Placement]) -> Bool {
 }
 
 // If it has a line, that's one of these, and names it.
-pub spec fn is_asked_rightly(lines: [Transfer], placement: Placement) -> Bool {
+pub spec fn is_asked_rightly(lines: [TransferLine], placement: Placement) -> Bool {
   line = placement.asked_by else return true
   lines.has(line.value) and names(line.value, placement)
 }
 
-spec fn is_attached(lines: [Transfer], before: [Placement], after: [Placement]) -> Bool {
+spec fn is_attached(lines: [TransferLine], before: [Placement], after: [Placement]) -> Bool {
   after.size == before.size and every at in 0..before.size {
     after[at].observance == before[at].observance
       and after[at].due == before[at].due
