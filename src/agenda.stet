@@ -4,8 +4,9 @@ import unicode
 import ./dates
 import ./event { Event }
 import ./identifiers { have_distinct_ids, identify }
-import ./observances { Placement, Placements }
+import ./observances
 import ./parish { Label, Parish, ScheduledService, Service }
+import ./placements { Placement, Placements }
 import ./schedule { Occurrence, Span }
 
 // A service that gave way to the services of the observance that has its day.

@@ -4,9 +4,9 @@ import unicode
 import ./agenda { Agenda, are_in_order_of_date }
 import ./dates { in_words }
 import ./event { Amended, Event }
-import ./observances { Placements }
 import ./parish { Amendment, Parish }
 import ./parish_file { LineMistake, Mistakes }
+import ./placements { Placements }
 import ./schedule { Span }
 
 pub fn apply(parish: Parish, year: Span, take planned: Agenda) -> Agenda {

@@ -9,9 +9,10 @@ import ./clock
 import ./dates { day_and_month, in_words, with_year }
 import ./event { Event }
 import ./not_due
-import ./observances { Placement, Placements }
+import ./observances
 import ./overlaps { Overlap }
 import ./parish { Amendment, Label, Parish, Times, TransferLine }
+import ./placements { Placement, Placements }
 import ./schedule { Span }
 
 pub data Clash { date: Date, lines: List<Text> }

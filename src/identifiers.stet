@@ -4,9 +4,9 @@ import sha256
 import time { Date }
 import uuid { Uuid }
 import ./event { Event }
-import ./observances { Placements }
 import ./parish { Label, Observance, Parish, Service }
 import ./parish_file { LineMistake, Mistakes }
+import ./placements { Placements }
 import ./schedule { Occurrence, Schedule, Span, whole_years }
 
 pub fn of_observance(parish: Parish, observance: Label, due: Occurrence) -> Uuid {

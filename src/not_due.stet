@@ -1,7 +1,7 @@
 // Finds the lines of the parish's file that have no bearing on a year.
 import ./event { Event }
-import ./observances { Placements }
 import ./parish { Amendment, Label, Observance, Parish, ScheduledService, TransferLine }
+import ./placements { Placements }
 
 // A line that may or may not be due. An indented service goes by its observance.
 pub type Line =

@@ -1,61 +1,11 @@
 // Puts a parish's observances on the days of a year.
 import time { Date }
 import ./dates
-import ./parish { Label, Observance, Parish, TransferLine }
+import ./parish { Label, Parish, TransferLine }
+import ./placements { Placement, Placements }
 import ./precedence { Bid }
-import ./schedule { Occurrence, Span }
+import ./schedule { Span }
 import ./transfers
-
-// One occurrence of an observance, and the day that it got.
-pub data Placement {
-  observance: read Observance,
-  due: Occurrence,
-  kept_on: Date?,
-  asked_by: Frozen<TransferLine>? = none,  // The line that chose its day, if one did.
-}
-
-pub fn Placement.is_transferred(self) -> Bool { @kept_on is some(day) and day != @due.date }
-
-// Whether it's due in the year or kept in it.
-pub fn Placement.is_of(self, year: Span) -> Bool {
-  year.has(@due.date) or (@kept_on is some(date) and year.has(date))
-}
-
-pub type Placements {
-  pub readonly year: Span,
-  pub readonly period: Span,  // The year, with the one before and the one after.
-  // By the day that they're due and their line, and last those with a `transfer`, by its line.
-  pub readonly all: List<Placement>,
-  holders: List<Size?>,
-}
-  claim @year.first <= @year.last
-
-  // `holders` agrees with `all`, so no day has two observances.
-  claim every i, placement in @all {
-    if placement.kept_on is some(date) {
-      @holders.get(time.days_between(@period.first, date)) == some(some(i))
-    }
-  }
-
-  claim every day, holder in @holders {
-    if holder is some(i) {
-      i < @all.size
-        and @all[i].kept_on is some(date)
-        and time.days_between(@period.first, date) == day
-    }
-  }
-
-  // A transferred observance never takes a day on which one of equal or higher rank is due, unless
-  // a line transfers that one away.
-  claim every moved in @all {
-    every other in @all {
-      if moved.kept_on == other.due.date
-          and other.due.date != moved.due.date
-          and other.asked_by is none {
-        other.observance.rank > moved.observance.rank
-      }
-    }
-  }
 
 // The years on both sides are settled too, so that a transfer across the new year shows up in
 // exactly one year's calendar, unless `too_full` refuses one of the two years.
@@ -133,12 +83,7 @@ fn place_with(parish: Parish, year: dates.Year, lines: [TransferLine]) -> Placem
     all[i].kept_on = day.map(offset => dates.plus_days(period.first, offset))
   }
 
-  placements = Placements {
-    year: schedule.whole_years(year, year),
-    period,
-    all,
-    holders: settlement.holders,
-  }
+  placements = Placements(schedule.whole_years(year, year), period, all, settlement.holders)
 
   // Taking the rule in parts spares the prover a long search.
   prove every i, it in placements.all { bids[i] == bid_of(parish, period, it) }
@@ -187,17 +132,6 @@ fn bid_of(parish: Parish, period: Span, placement: Placement) -> Bid {
   Bid { due, rank: 2 * rank, moves: parish.ranks[rank].moves }
 }
 
-// The observance that's kept on a day of the period.
-pub fn Placements.holder(self, date: Date) -> read Placement? {
-  claim if result is some(holder) { @all.has(holder) and holder.kept_on == date }
-  claim every placement in @all {
-    if placement.kept_on == date { result == placement }
-  }
-
-  index = try @holders[time.days_between(@period.first, date)]
-  @all[index]
-}
-
 // If every day of the year ends with some observance waiting, returns the earliest line that still
 // waits on the last. Next year's run starts from this 1 January with nothing waiting, so it only
 // falls into step with this one after a day that ends that way.
@@ -218,16 +152,16 @@ pub fn too_full(parish: Parish, placements: Placements) -> Label? {
   })
 
   for date in year.first.through(year.last) {
-    if not delayed.any(it => it.is_outstanding(date)) { return none }
+    if not delayed.any(it => is_outstanding(it, date)) { return none }
   }
 
-  left = delayed.filter(it => it.is_outstanding(year.last))
+  left = delayed.filter(it => is_outstanding(it, year.last))
   left.min_by(it => it.observance.label.line)?.observance.label
 }
 
 // It has been due by the end of this day, and hasn't been kept.
-fn Placement.is_outstanding(self, date: Date) -> Bool {
-  @due.date <= date and not (@kept_on is some(day) and day <= date)
+fn is_outstanding(placement: Placement, date: Date) -> Bool {
+  placement.due.date <= date and not (placement.kept_on is some(day) and day <= date)
 }
 
 pub spec fn is_never_clear(parish: Parish, placements: Placements) -> Bool {

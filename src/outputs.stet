@@ -7,9 +7,10 @@ import ./dates
 import ./ical
 import ./month_page
 import ./not_due
-import ./observances { Placements }
+import ./observances
 import ./parish { Parish }
 import ./parish_file
+import ./placements { Placements }
 
 pub data OutputFile { name: Text, contents: Text }
 

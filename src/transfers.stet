@@ -1,9 +1,9 @@
 // Finds the observance that a `transfer` line names, and says why a line can't be carried out.
 import unicode
 import ./dates { in_words }
-import ./observances { Placement, Placements }
 import ./parish { TransferLine }
 import ./parish_file { LineMistake, Mistakes }
+import ./placements { Placement, Placements }
 
 // Gives each line to the observance that it names, unless it names two or an earlier line has it.
 pub fn attach(lines: [TransferLine], edit all: List<Placement>) {
