@@ -3,7 +3,7 @@ import time { Date }
 import ./dates
 import ./parish { Label, Parish, TransferLine }
 import ./placements { Placement, Placements }
-import ./precedence { Bid }
+import ./precedence
 import ./schedule { Span }
 import ./transfers
 
@@ -38,15 +38,14 @@ pub fn place(parish: Parish, year: dates.Year) -> Placements {
     }
   }
 
-  // Another year's line that can't be carried out is left out. Its observance then wants its old
-  // day again, which may be what another line asks for, so the rest are tried afresh.
-  var lines = parish.transfers.filter(it => year - 1 <= it.due.year <= year + 1)
+  // The year is settled again for as long as `transfer` lines drop out.
+  var lines = transfers.lines_near(parish, year)
   loop {
     invariant every line in lines { parish.transfers.has(line) }
     invariant every line in parish.transfers { line.due.year != year or lines.has(line) }
 
     placements = place_with(parish, year, lines)
-    left = lines.filter(it => it.due.year == year or transfers.objection(it, placements) is none)
+    left = transfers.still_counting(lines, year, placements)
     if left.size == lines.size {
       transfers.check(lines, placements)
       return placements
@@ -73,12 +72,11 @@ fn place_with(parish: Parish, year: dates.Year, lines: [TransferLine]) -> Placem
   transfers.attach(lines, edit all)
   prove has_all_that_are_due(parish, period, all)
 
-  // Of two lines that ask for one day for one rank, the earlier has to be served first.
-  all.sort_by_int(placement => placement.asked_by?.line else 0)
+  all.sort_by_int(placement => transfers.turn_of(placement))
   prove has_all_that_are_due(parish, period, all)
-  bids = all.map(placement => bid_of(parish, period, placement))
+  bids = all.map(placement => transfers.bid_of(parish, period, placement))
   day_count = time.days_between(period.first, period.last) + 1
-  settlement = precedence.settle(bids, 2 * parish.ranks.size, day_count)
+  settlement = precedence.settle(bids, transfers.half_rank_count(parish), day_count)
   for i, day in settlement.days {
     all[i].kept_on = day.map(offset => dates.plus_days(period.first, offset))
   }
@@ -86,7 +84,7 @@ fn place_with(parish: Parish, year: dates.Year, lines: [TransferLine]) -> Placem
   placements = Placements(schedule.whole_years(year, year), period, all, settlement.holders)
 
   // Taking the rule in parts spares the prover a long search.
-  prove every i, it in placements.all { bids[i] == bid_of(parish, period, it) }
+  prove every i, it in placements.all { bids[i] == transfers.bid_of(parish, period, it) }
   prove every it in placements.all {
     it.asked_by is not none or has_day_or_lost_fairly(placements, it)
   }
@@ -118,18 +116,6 @@ fn all_that_are_due(parish: Parish, period: Span) -> List<Placement> {
 
   all.sort_by_int(placement => placement.due.date.day_number())
   all
-}
-
-// One with a `transfer` line bids for its new day alone, and half a rank lower. So it can take the
-// day of a lower rank, but never of an equal, even one that a clash has moved there.
-fn bid_of(parish: Parish, period: Span, placement: Placement) -> Bid {
-  rank = placement.observance.rank
-  if placement.asked_by is some(line) {
-    return Bid { due: time.days_between(period.first, line.to), rank: 2 * rank + 1, moves: false }
-  }
-
-  due = time.days_between(period.first, placement.due.date)
-  Bid { due, rank: 2 * rank, moves: parish.ranks[rank].moves }
 }
 
 // If every day of the year ends with some observance waiting, returns the earliest line that still

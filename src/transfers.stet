@@ -1,9 +1,28 @@
-// Finds the observance that a `transfer` line names, and says why a line can't be carried out.
+// The rule for `transfer` lines: which of them count, which observance each one names, how that one
+// bids for its new day, and why a line can't be carried out.
+import time
 import unicode
 import ./dates { in_words }
-import ./parish { TransferLine }
+import ./parish { Parish, TransferLine }
 import ./parish_file { LineMistake, Mistakes }
 import ./placements { Placement, Placements }
+import ./precedence { Bid }
+import ./schedule { Span }
+
+// The years on both sides are settled with a year, so their lines count too.
+pub fn lines_near(parish: Parish, year: dates.Year) -> List<TransferLine> {
+  parish.transfers.filter(it => year - 1 <= it.due.year <= year + 1)
+}
+
+// Another year's line that can't be carried out is left out. Its observance then wants its old day
+// again, which may be what another line asks for, so the rest have to be tried afresh.
+pub fn still_counting(
+  lines: [TransferLine],
+  year: dates.Year,
+  placements: Placements,
+) -> List<TransferLine> {
+  lines.filter(it => it.due.year == year or objection(it, placements) is none)
+}
 
 // Gives each line to the observance that it names, unless it names two or an earlier line has it.
 pub fn attach(lines: [TransferLine], edit all: List<Placement>) {
@@ -16,6 +35,27 @@ pub fn attach(lines: [TransferLine], edit all: List<Placement>) {
     }
   }
 }
+
+// A line can take the day of a lower rank, but never of an equal, even one that a clash has moved
+// there. So each of the parish's ranks is split in two, and an observance with a line bids in the
+// lower half, for its new day alone.
+const halves_per_rank = 2
+
+pub fn half_rank_count(parish: Parish) -> Size { halves_per_rank * parish.ranks.size }
+
+pub fn bid_of(parish: Parish, period: Span, placement: Placement) -> Bid {
+  rank = placement.observance.rank
+  upper_half = halves_per_rank * rank
+  if placement.asked_by is some(line) {
+    return Bid { due: time.days_between(period.first, line.to), rank: upper_half + 1, moves: false }
+  }
+
+  due = time.days_between(period.first, placement.due.date)
+  Bid { due, rank: upper_half, moves: parish.ranks[rank].moves }
+}
+
+// Bids are made in this order, so of two lines that ask for one day for one rank, the earlier wins.
+pub fn turn_of(placement: Placement) -> Int { placement.asked_by?.line else 0 }
 
 pub fn check(lines: [TransferLine], placements: Placements) {
   claim succeeds == every line in lines { is_carried_out(line, placements.all) }
@@ -31,7 +71,7 @@ pub fn check(lines: [TransferLine], placements: Placements) {
 }
 
 // Why a line that `attach` was given isn't carried out, if it isn't.
-pub fn objection(line: TransferLine, placements: Placements) -> Text? {
+fn objection(line: TransferLine, placements: Placements) -> Text? {
   claim (result is none) == is_carried_out(line, placements.all)
 
   named = match named_by(line, placements.all) {
