@@ -14,13 +14,24 @@ pub data LineMistake { line: Int, message: Text }
 // Every line that has to be mended, in order.
 pub data Mistakes { lines: List<LineMistake> }
 
+// The lines that can follow the parish's, each named by its first word. A service that's indented
+// under a parent is taken to be meant for it, though only an observance can have one.
+table Kind   | is_parent: Bool {
+  rank       | false
+  season     | false
+  observance | true
+  service    | false
+  cancel     | true
+  change     | true
+  transfer   | true
+}
+
 // What an indented line would belong to.
 type Parent =
   | nothing
-  | observance(Size)
   | unreadable
-  | commented_out(kind: Text, line: Int)
-  | one_off(kind: Text, line: Int)  // A `cancel`, `change` or `transfer` line.
+  | line(kind: Kind, number: Int)
+  | commented_out(kind: Kind, number: Int)
 
 type Reader { parish: Parish, seasons: Map<Text, Season> = Map(), parent: Parent = :nothing }
 
@@ -73,12 +84,11 @@ fn Line.text(self) -> Text { unicode.trim(@bytes.utf8_lossy()) }
 
 fn Line.is_comment(self) -> Bool { @text().starts_with("#") }
 
-// The kind of line that a comment seems to have been, if a service under it could be meant for it.
-fn Line.commented_out_kind(self) -> Text? {
+// The kind of line that a comment seems to have been.
+fn Line.commented_out_kind(self) -> Kind? {
   text = @text().lower_ascii().replace("#", " ")
   if not @is_comment() or not text.has('|') { return none }
-  kind = try unicode.words(text).first()
-  if kind is "observance" | "cancel" | "change" | "transfer" { kind } else { none }
+  Kind.from_name(try unicode.words(text).first())
 }
 
 fn Line.is_indented(self) -> Bool {
@@ -106,31 +116,35 @@ fn read_zone(name: Str) -> Zone {
 }
 
 fn Reader.add(edit self, line: Line) {
-  if line.commented_out_kind() is some(kind) { @parent = :commented_out(kind, line.number) }
+  if line.commented_out_kind() is some(kind) and kind.is_parent {
+    @parent = :commented_out(kind, line.number)
+  }
+
   if line.is_comment() { return }
   if line.is_indented() { return @add_own_service(line) }
 
   // If this line has a mistake, the ones under it aren't blamed for having no observance.
   @parent = :unreadable
   fields = line.fields()
-  match fields.kind {
-    "rank" => @add_rank(fields)
-    "season" => @add_season(fields)
-    "observance" => @add_observance(line.number, fields)
-    "service" => @add_service(line.number, fields)
-    "cancel" | "change" => @parish.amendments.push(read_amendment(line.number, fields))
-    "transfer" => @parish.transfers.push(read_transfer(line.number, fields))
-    "parish" => fail mistake("a file has only one parish line")
-    else => fail mistake(
-      "a line has to begin with rank, season, observance, service, cancel, change or transfer"
-    )
+  kind = read_kind(fields.kind)
+  match kind {
+    :rank => @add_rank(fields)
+    :season => @add_season(fields)
+    :observance => @add_observance(line.number, fields)
+    :service => @add_service(line.number, fields)
+    :cancel | :change => @parish.amendments.push(read_amendment(line.number, kind, fields))
+    :transfer => @parish.transfers.push(read_transfer(line.number, fields))
   }
 
-  @parent = match fields.kind {
-    "observance" => :observance(@parish.observances.size - 1)
-    "cancel" | "change" | "transfer" => :one_off(fields.kind, line.number)
-    else => :nothing
-  }
+  @parent = if kind.is_parent { :line(kind, line.number) } else { :nothing }
+}
+
+fn read_kind(word: Str) -> Kind {
+  if Kind.from_name(word) is some(kind) { return kind }
+  if word == "parish" { fail mistake("a file has only one parish line") }
+  names = Kind.all.map(kind => kind.name)
+  last = names.size - 1
+  fail mistake("a line has to begin with {names[..last].join(", ")} or {names[last]}")
 }
 
 fn Reader.add_rank(edit self, fields: Fields) {
@@ -183,25 +197,27 @@ fn Reader.add_service(edit self, line: Int, fields: Fields) {
 
 fn Reader.add_own_service(edit self, line: Line) {
   fields = line.fields()
-  if fields.kind != "service" or @parent is :nothing {
+  if fields.kind != Kind.service.name or @parent is :nothing {
     fail mistake("only a service can be indented, and only under its observance")
   }
 
   if @parent is :commented_out(kind, number) {
     fail mistake(
-      "the {kind} on line {number} is commented out, so comment this out too, or move it"
+      "the {kind.name} on line {number} is commented out, so comment this out too, or move it"
     )
   }
 
-  if @parent is :one_off(kind, number) {
+  if @parent is :line(kind, number) and kind is not :observance {
     fail mistake(
-      "a service can't be indented under the {kind} on line {number}, so move it up to its observance, or unindent it and give it a day, as in | on 7 Mar 2027"
+      "a service can't be indented under the {kind.name} on line {number}, so move it up to its observance, or unindent it and give it a day, as in | on 7 Mar 2027"
     )
   }
 
   fields.allow_only(["time", "at", "note", "id"])
   service = read_service(line.number, fields)
-  if @parent is :observance(index) { @parish.observances[index].services.push(service) }
+  if @parent is :line(:observance, _) {
+    @parish.observances[@parish.observances.size - 1].services.push(service)
+  }
 }
 
 fn read_label(line: Int, fields: Fields) -> Label {
@@ -217,8 +233,8 @@ fn read_service(line: Int, fields: Fields) -> Service {
   }
 }
 
-fn read_amendment(line: Int, fields: Fields) -> Amendment {
-  is_change = fields.kind == "change"
+fn read_amendment(line: Int, kind: Kind, fields: Fields) -> Amendment {
+  is_change = kind is :change
   if is_change {
     fields.allow_only(["on", "in", "usually", "id", "time", "at", "to", "note"])
   } else {
