@@ -46,6 +46,11 @@ pub fn DateRule.for_year(self, year: time.Year) -> Date? {
   if @weekday is some(weekday) { on_or_after(shifted, weekday) } else { shifted }
 }
 
+// The one day that it means, if it's counted from a date with its year.
+pub fn DateRule.only_day(self) -> Date? {
+  if @anchor is :once(date) { @for_year(date.year) } else { none }
+}
+
 // Western Easter is the Sunday after the Paschal full moon.
 pub fn easter(year: time.Year) -> Date {
   claim result.weekday() == 7

@@ -165,7 +165,7 @@ fn Reader.add_season(edit self, fields: Fields) {
   }
 
   phrase = fields.required("from", "from 1 Jun to 31 Aug")
-  if not phrase.lower_ascii().contains(" to ") {
+  if phrases.cut_ends(phrase).1 is none {
     fail mistake("a season needs an end, as in | from 1 Jun to 31 Aug")
   }
 

@@ -138,46 +138,31 @@ fn weekday_near_date(words: [Str]) -> Counted? {
   Counted { anchor: date.anchor, shift: date.shift + shift, weekday }
 }
 
+// Cuts "1 Jun to 31 Aug" into its two ends. A single date has no second one.
+pub fn cut_ends(phrase: Str) -> (Str, Str?) {
+  text = phrase.lower_ascii()
+  (first, some(last)) = text.cut_text(" to ") else return (phrase, none)
+  (phrase[..first.size], phrase[phrase.size - last.size..])
+}
+
+// For a run whose ends both have their year.
+fn check_order(phrase: Str, first: Date, last: Date) {
+  if first > last { fail mistake("\"{phrase}\" ends before it begins") }
+}
+
 // Reads "1 Jun to 31 Aug", or a single date as a season of one day.
 pub fn read_season(phrase: Str) -> Season {
-  season = read_ends(phrase)
-  if season.is_backwards() {
-    fail mistake("\"{phrase}\" ends before it begins, so its ends may be the wrong way round")
-  }
-
-  season
-}
-
-// Whether it's a date or a run of days, even one that's typed backwards from Easter.
-pub fn names_days(phrase: Str) -> Bool {
-  _ = read_ends(phrase) catch _ { return false }
-  true
-}
-
-fn read_ends(phrase: Str) -> Season {
-  text = phrase.lower_ascii()
-  (first_text, some(last_text)) = text.cut_text(" to ") else {
-    date = read_date(phrase)
-    return Season.new(date, date)
-  }
-
-  first = read_date(phrase[..first_text.size])
-  last = read_date(phrase[phrase.size - last_text.size..])
+  (first_text, last_text) = cut_ends(phrase)
+  first = read_date(first_text)
+  last = read_date(last_text else return Season.new(first, first))
   if first.anchor is :yearly(2, 29) or last.anchor is :yearly(2, 29) {
     fail mistake("most years have no 29 February, so for the end of that month write 1 Mar - 1")
   }
 
-  match (first.anchor, last.anchor) {
-    (:once(start), :once(end)) => {
-      if first.for_year(start.year) is some(from)
-          and last.for_year(end.year) is some(to)
-          and from > to {
-        fail mistake("\"{phrase}\" ends before it begins")
-      }
-    }
-    (:once(_), _) | (_, :once(_)) =>
-      fail mistake("\"{phrase}\" needs a year at both ends or neither")
-    else => {}
+  match (first.only_day(), last.only_day()) {
+    (some(start), some(end)) => check_order(phrase, start, end)
+    (none, none) => {}
+    else => fail mistake("\"{phrase}\" needs a year at both ends or neither")
   }
 
   season = Season.new(first, last)
@@ -185,26 +170,32 @@ fn read_ends(phrase: Str) -> Season {
     fail mistake("\"{phrase}\" could last days or a year, so count both ends from the same year")
   }
 
+  if season.is_backwards() { fail typed_backwards(phrase) }
   season
+}
+
+fn typed_backwards(phrase: Str) -> Mistake {
+  mistake("\"{phrase}\" ends before it begins, so its ends may be the wrong way round")
+}
+
+// Whether it's a date or a run of days, even one that's typed backwards from Easter.
+pub fn names_days(phrase: Str) -> Bool {
+  _ = read_season(phrase) catch e { return e == typed_backwards(phrase) }
+  true
 }
 
 // Reads a date that comes only once, such as "7 Mar 2027".
 pub fn read_day(phrase: Str) -> Date {
   rule: DateRule? = read_date(phrase) catch _ { none }
-  if rule is some(it) and it.anchor is :once(anchor) and it.for_year(anchor.year) is some(day) {
-    return day
-  }
-
-  fail mistake("\"{phrase}\" isn't one day with its year, like 7 Mar 2027")
+  rule?.only_day() else fail mistake("\"{phrase}\" isn't one day with its year, like 7 Mar 2027")
 }
 
 // Reads "1 Aug 2027 to 29 Aug 2027", or a single day as a run of one.
 pub fn read_run(phrase: Str) -> Span {
-  text = phrase.lower_ascii()
-  (first_text, last_text) = text.cut_text(" to ")
-  first = read_day(phrase[..first_text.size])
-  last = if last_text is some(it) { read_day(phrase[phrase.size - it.size..]) } else { first }
-  if first > last { fail mistake("\"{phrase}\" ends before it begins") }
+  (first_text, last_text) = cut_ends(phrase)
+  first = read_day(first_text)
+  last = if last_text is some(it) { read_day(it) } else { first }
+  check_order(phrase, first, last)
   Span { first, last }
 }
 
