@@ -4,8 +4,8 @@ import unicode
 import ./agenda { Agenda, are_in_order_of_date }
 import ./dates { in_words }
 import ./event { Amended, Event }
+import ./mistakes { Mistakes }
 import ./parish { Amendment, Parish }
-import ./parish_file { LineMistake, Mistakes }
 import ./placements { Placements }
 import ./schedule { Span }
 
@@ -133,14 +133,14 @@ fn check(amendments: [Amendment], year: Span, index: Index, earliest: [Size?]) {
   proved require are_earliest(earliest, amendments, index.events)
   claim succeeds == every i in 0..amendments.size { is_sound(amendments, i, year, index.events) }
 
-  var lines = List<LineMistake>()
+  var found = Mistakes()
   for i, amendment in amendments {
     if objection(amendments, i, year, index, earliest) is some(message) {
-      lines.push(LineMistake { line: amendment.line, message })
+      found.add(amendment.line, message)
     }
   }
 
-  if not lines.is_empty() { fail Mistakes { lines } }
+  found.fail_if_any()
 }
 
 fn objection(

@@ -1,6 +1,6 @@
 // Splits a line such as `service Evensong | every Sunday | 18:00` at its bars.
 import unicode
-import ./phrases { mistake }
+import ./mistakes { mistake }
 
 // `kind` is the line's first word, and `name` is the rest of its first part. Each later part is a
 // field, which is known by its first word, or as "time" if it begins with a digit.

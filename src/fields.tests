@@ -1,4 +1,4 @@
-fn problem(f: fn() fails phrases.Mistake) -> Text {
+fn problem(f: fn() fails mistakes.Mistake) -> Text {
   f() catch e { return e.message }
   ""
 }

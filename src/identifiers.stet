@@ -4,8 +4,8 @@ import sha256
 import time { Date }
 import uuid { Uuid }
 import ./event { Event }
+import ./mistakes { Mistakes }
 import ./parish { Label, Observance, Parish, Service }
-import ./parish_file { LineMistake, Mistakes }
 import ./placements { Placements }
 import ./schedule { Occurrence, Schedule, Span, whole_years }
 
@@ -36,13 +36,13 @@ fn use_by(event: Event) -> Use { Use { id: event.id, label: event.label, date: e
 pub fn check(parish: Parish, placements: Placements, events: [Event]) {
   claim if succeeds { have_distinct_ids(events) }
 
-  var firsts = Map<Uuid, Size>(), mistakes = Map<Int, Text>()
+  var firsts = Map<Uuid, Size>(), found = Mistakes()
   for at, event in events {
     invariant every earlier in events[..at] { firsts.has(earlier.id) }
-    invariant if mistakes.is_empty() { have_distinct_ids(events[..at]) }
+    invariant if found.is_empty() { have_distinct_ids(events[..at]) }
 
     if firsts.get(event.id) is some(first) {
-      ask_for_id(edit mistakes, use_by(events[first]), use_by(event))
+      ask_for_id(edit found, use_by(events[first]), use_by(event))
     } else {
       firsts[event.id] = at
     }
@@ -51,27 +51,27 @@ pub fn check(parish: Parish, placements: Placements, events: [Event]) {
   // If the line is the same, so is the event, which a clash has carried into this year.
   for other in uses_elsewhere(parish, placements) {
     event = events[firsts.get(other.id) else continue]
-    if event.label.line != other.label.line { ask_for_id(edit mistakes, use_by(event), other) }
+    if event.label.line != other.label.line { ask_for_id(edit found, use_by(event), other) }
   }
 
-  if not mistakes.is_empty() {
-    lines = mistakes.map((line, message) => LineMistake { line, message })
-    fail Mistakes { lines: lines.sorted_by(mistake => mistake.line) }
-  }
+  found.fail_if_any()
 }
 
 // The later of the two lines is the one to mend. The message names that line's event, unless both
 // events are in one year, when it names the second.
-fn ask_for_id(edit mistakes: Map<Int, Text>, first: Use, second: Use) {
+fn ask_for_id(edit found: Mistakes, first: Use, second: Use) {
   (earlier, later) = if first.label.line < second.label.line {
     (first, second)
   } else {
     (second, first)
   }
 
-  if mistakes.has(later.label.line) { return }
+  if found.has(later.label.line) { return }
   named = if first.date.year == second.date.year { second } else { later }
-  mistakes[later.label.line] = "a calendar couldn't tell \"{named.label.name}\" on {named.date} from the one on line {earlier.label.line}, so give this line an id of its own, as in | id second"
+  found.add(
+    later.label.line,
+    "a calendar couldn't tell \"{named.label.name}\" on {named.date} from the one on line {earlier.label.line}, so give this line an id of its own, as in | id second",
+  )
 }
 
 // Includes every use that another year's calendar could make of an identifier of this year's. Those

@@ -3,8 +3,8 @@ import cli
 import io
 import system
 import ./dates
+import ./mistakes { Mistakes }
 import ./outputs { OutputFile }
-import ./parish_file
 
 // Writes a parish's calendar for one year from a file of typed lines.
 data Options {
@@ -48,8 +48,8 @@ fn main() -> u8 {
   options = cli.read<Options>("parish-year") catch e { return cli.report(e) }
   publish(options.file.path(), options.year, options.out.path()) catch e {
     return match e {
-      parish_file.Mistakes(mistakes) => {
-        for mistake in mistakes.lines { _ = report(1, "line {mistake.line}: {mistake.message}") }
+      Mistakes(found) => {
+        for mistake in found.in_order() { _ = report(1, "line {mistake.line}: {mistake.message}") }
         report(1, "nothing was written")
       }
       outputs.EmptyYear(_) =>

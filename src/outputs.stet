@@ -5,6 +5,7 @@ import ./amendments
 import ./clash_note
 import ./dates
 import ./ical
+import ./mistakes
 import ./month_page
 import ./not_due
 import ./observances
@@ -88,7 +89,7 @@ pub data Plan { placements: Placements, agenda: Agenda }
 pub fn plan(parish: Parish, year: dates.Year) -> Plan {
   placements = observances.place(parish, year)
   if observances.too_full(parish, placements) is some(waiting) {
-    fail parish_file.one_mistake(
+    fail mistakes.one_mistake(
       waiting.line,
       "{year} is too full for its transfers: every day ends with an observance waiting for a free day, and \"{waiting.name}\" is still waiting on 31 December",
     )

@@ -3,16 +3,12 @@ import tzdata
 import unicode
 import zone { Zone }
 import ./fields { Fields }
+import ./mistakes { Mistakes, mistake, one_mistake }
 import ./parish {
   Amendment, Change, Label, Observance, Parish, Rank, ScheduledService, Service, TransferLine,
 }
-import ./phrases { mistake }
+import ./phrases
 import ./schedule { Days, Schedule, Season, Span }
-
-pub data LineMistake { line: Int, message: Text }
-
-// Every line that has to be mended, in order.
-pub data Mistakes { lines: List<LineMistake> }
 
 // The lines that can follow the parish's, each named by its first word. A service that's indented
 // under a parent is taken to be meant for it, though only an observance can have one.
@@ -49,14 +45,12 @@ pub fn read(contents: [u8]) -> Parish {
     lines.find_where(line => not line.is_comment()) else fail one_mistake(1, parish_line_is_first)
   first = lines[start]
   heading = read_heading(first) catch e { fail one_mistake(first.number, e.message) }
-  var reader = Reader { parish: heading }, mistakes = List<LineMistake>()
+  var reader = Reader { parish: heading }, found = Mistakes()
   for line in lines[start + 1..] {
-    reader.add(line) catch e {
-      mistakes.push(LineMistake { line: line.number, message: e.message })
-    }
+    reader.add(line) catch e { found.add(line.number, e.message) }
   }
 
-  if not mistakes.is_empty() { fail Mistakes { lines: mistakes } }
+  found.fail_if_any()
   reader.parish
 }
 
@@ -64,15 +58,17 @@ pub fn read(contents: [u8]) -> Parish {
 const unusual_breaks = ["\r", "\u{b}", "\u{c}", "\u{85}", "\u{2028}", "\u{2029}"]
 
 fn check_breaks(lines: [Line]) {
-  message = "it holds an unusual line break, so type that again with the Enter key"
-  broken = lines.filter(line => unusual_breaks.any(it => line.text().contains(it)))
-  if not broken.is_empty() {
-    fail Mistakes { lines: broken.map(line => LineMistake { line: line.number, message }) }
+  var found = Mistakes()
+  for line in lines {
+    if unusual_breaks.any(it => line.text().contains(it)) {
+      found.add(
+        line.number,
+        "it holds an unusual line break, so type that again with the Enter key",
+      )
+    }
   }
-}
 
-pub fn one_mistake(line: Int, message: Str) -> Mistakes {
-  Mistakes { lines: [LineMistake { line, message }] }
+  found.fail_if_any()
 }
 
 fn Line.fields(self) -> Fields {

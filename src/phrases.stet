@@ -2,13 +2,9 @@
 import time { Date }
 import unicode
 import ./dates { Anchor, DateRule, Weekday }
+import ./mistakes { Mistake, mistake }
 import ./parish { ClockTime, Times }
 import ./schedule { Days, Ordinal, Season, Span }
-
-// What's wrong with a line, in words for the person who typed it.
-pub data Mistake { message: Text }
-
-pub fn mistake(message: Str) -> Mistake { Mistake { message } }
 
 // Phrases ignore case and spacing, and take a word processor's dashes for a minus.
 fn normalize(phrase: Str) -> Text {

@@ -2,6 +2,7 @@
 import ./agenda { Agenda }
 import ./clash_note
 import ./dates
+import ./mistakes { Mistakes }
 import ./outputs
 import ./parish { Parish }
 import ./parish_file
@@ -59,7 +60,7 @@ pub fn mistakes_in(typed: [u8], year: dates.Year? = none) -> List<Text> {
     }
   } catch e {
     return match e {
-      parish_file.Mistakes(found) => found.lines.map(it => "{it.line}: {it.message}")
+      Mistakes(found) => found.in_order().map(it => "{it.line}: {it.message}")
       outputs.EmptyYear(_) => []
     }
   }
@@ -67,6 +68,6 @@ pub fn mistakes_in(typed: [u8], year: dates.Year? = none) -> List<Text> {
   []
 }
 
-pub fn line_numbers(mistakes: [Text]) -> List<Int> {
-  mistakes.map(it => it.cut(':').0.to_int() else panic("a mistake begins with its line"))
+pub fn line_numbers(found: [Text]) -> List<Int> {
+  found.map(it => it.cut(':').0.to_int() else panic("a mistake begins with its line"))
 }

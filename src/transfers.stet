@@ -3,8 +3,8 @@
 import time
 import unicode
 import ./dates { in_words }
+import ./mistakes { Mistakes }
 import ./parish { Parish, TransferLine }
-import ./parish_file { LineMistake, Mistakes }
 import ./placements { Placement, Placements }
 import ./precedence { Bid }
 import ./schedule { Span }
@@ -60,14 +60,12 @@ pub fn turn_of(placement: Placement) -> Int { placement.asked_by?.line else 0 }
 pub fn check(lines: [TransferLine], placements: Placements) {
   claim succeeds == every line in lines { is_carried_out(line, placements.all) }
 
-  var mistakes = List<LineMistake>()
+  var found = Mistakes()
   for line in lines {
-    if objection(line, placements) is some(message) {
-      mistakes.push(LineMistake { line: line.line, message })
-    }
+    if objection(line, placements) is some(message) { found.add(line.line, message) }
   }
 
-  if not mistakes.is_empty() { fail Mistakes { lines: mistakes } }
+  found.fail_if_any()
 }
 
 // Why a line that `attach` was given isn't carried out, if it isn't.
