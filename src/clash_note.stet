@@ -78,9 +78,7 @@ pub fn find(parish: Parish, placements: Placements, agenda: Agenda) -> List<Clas
   }
 
   clashes.append(agenda.replaced.map(replaced => replaced_service(parish, placements, replaced)))
-  from_eve = amendments.eve_of_year(parish, placements) + agenda.events
-  overlapping = overlaps.find(from_eve).filter(it => placements.year.has(it.later.event.date))
-  clashes.append(overlapping.map(overlap => overlapping_service(overlap)))
+  clashes.append(overlapping_services(parish, placements, agenda.events))
   clashes.append(agenda.events.filter_map(event => odd_start(parish, event)))
   clashes.sort_by(clash => clash.date)
   clashes
@@ -167,6 +165,14 @@ fn replaced_service(parish: Parish, placements: Placements, replaced: Replaced) 
       "It's replaced by the services of {winner}, because that ranks higher.",
     ],
   }
+}
+
+// A service on the last night of the year before may run on into this one.
+fn overlapping_services(parish: Parish, placements: Placements, events: [Event]) -> List<Clash> {
+  from_eve = amendments.eve_of_year(parish, placements) + events
+  overlaps.find(from_eve)
+    .filter(it => placements.year.has(it.later.event.date))
+    .map(it => overlapping_service(it))
 }
 
 // Ranks don't settle these, so both services stay.

@@ -36,13 +36,13 @@ fn use_by(event: Event) -> Use { Use { id: event.id, label: event.label, date: e
 pub fn check(parish: Parish, placements: Placements, events: [Event]) {
   claim if succeeds { have_distinct_ids(events) }
 
-  var firsts = Map<Uuid, Size>(), found = Mistakes()
+  var firsts = Map<Uuid, Size>(), found = Mistakes(), asked = Set<Int>()
   for at, event in events {
     invariant every earlier in events[..at] { firsts.has(earlier.id) }
-    invariant if found.is_empty() { have_distinct_ids(events[..at]) }
+    invariant if found.lines.is_empty() { asked.is_empty() and have_distinct_ids(events[..at]) }
 
     if firsts.get(event.id) is some(first) {
-      ask_for_id(edit found, use_by(events[first]), use_by(event))
+      ask_for_id(edit found, edit asked, use_by(events[first]), use_by(event))
     } else {
       firsts[event.id] = at
     }
@@ -51,22 +51,25 @@ pub fn check(parish: Parish, placements: Placements, events: [Event]) {
   // If the line is the same, so is the event, which a clash has carried into this year.
   for other in uses_elsewhere(parish, placements) {
     event = events[firsts.get(other.id) else continue]
-    if event.label.line != other.label.line { ask_for_id(edit found, use_by(event), other) }
+    if event.label.line != other.label.line {
+      ask_for_id(edit found, edit asked, use_by(event), other)
+    }
   }
 
   found.fail_if_any()
 }
 
-// The later of the two lines is the one to mend. The message names that line's event, unless both
-// events are in one year, when it names the second.
-fn ask_for_id(edit found: Mistakes, first: Use, second: Use) {
+// The later of the two lines is the one to mend, and `asked` has those that have been told so. The
+// message names that line's event, unless both events are in one year, when it names the second.
+fn ask_for_id(edit found: Mistakes, edit asked: Set<Int>, first: Use, second: Use) {
   (earlier, later) = if first.label.line < second.label.line {
     (first, second)
   } else {
     (second, first)
   }
 
-  if found.has(later.label.line) { return }
+  if asked.has(later.label.line) { return }
+  asked.add(later.label.line)
   named = if first.date.year == second.date.year { second } else { later }
   found.add(
     later.label.line,

@@ -49,7 +49,7 @@ fn main() -> u8 {
   publish(options.file.path(), options.year, options.out.path()) catch e {
     return match e {
       Mistakes(found) => {
-        for mistake in found.in_order() { _ = report(1, "line {mistake.line}: {mistake.message}") }
+        for mistake in found.lines { _ = report(1, "line {mistake.line}: {mistake.message}") }
         report(1, "nothing was written")
       }
       outputs.EmptyYear(_) =>

@@ -138,9 +138,14 @@ fn Reader.add(edit self, line: Line) {
 fn read_kind(word: Str) -> Kind {
   if Kind.from_name(word) is some(kind) { return kind }
   if word == "parish" { fail mistake("a file has only one parish line") }
-  names = Kind.all.map(kind => kind.name)
-  last = names.size - 1
-  fail mistake("a line has to begin with {names[..last].join(", ")} or {names[last]}")
+  fail mistake("a line has to begin with {kinds_in_words}")
+}
+
+const kinds_in_words = with_or(Kind.all.map(kind => kind.name))
+
+fn with_or(words: [Str]) -> Text {
+  last = words.size - 1
+  "{words[..last].join(", ")} or {words[last]}"
 }
 
 fn Reader.add_rank(edit self, fields: Fields) {

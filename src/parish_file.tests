@@ -59,7 +59,7 @@ test "whichever break ends a line, the file is read as it looks or refused at th
   line_break = each("\n", "\r\n", "\r", "\u{b}", "\u{c}", "\u{85}", "\u{2028}", "\u{2029}")
   at = each(1..lines.size)
   found = read(lines[..at].join("\n") + line_break + lines[at..].join("\n")) catch e {
-    expect not line_break.has('\n') and e.in_order().map(it => it.line) == [at]
+    expect not line_break.has('\n') and e.lines.map(it => it.line) == [at]
     return
   }
 

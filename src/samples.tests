@@ -60,7 +60,7 @@ pub fn mistakes_in(typed: [u8], year: dates.Year? = none) -> List<Text> {
     }
   } catch e {
     return match e {
-      Mistakes(found) => found.in_order().map(it => "{it.line}: {it.message}")
+      Mistakes(found) => found.lines.map(it => "{it.line}: {it.message}")
       outputs.EmptyYear(_) => []
     }
   }
