@@ -135,6 +135,9 @@ fn check(amendments: [Amendment], year: Span, index: Index, earliest: [Size?]) {
 
   var found = Mistakes()
   for i, amendment in amendments {
+    invariant found.lines.is_empty()
+      == every done in 0..i { is_sound(amendments, done, year, index.events) }
+
     if objection(amendments, i, year, index, earliest) is some(message) {
       found.add(amendment.line, message)
     }
