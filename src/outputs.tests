@@ -13,6 +13,26 @@ test "the example's Annunciation moves as it does in the Church's calendar" {
   expect note.contains("Annunciation (Principal Feast, line 54) is transferred to {date} {year}.")
 }
 
+test "the example gives what README.md shows" {
+  made = make(example, 2028, Moment.epoch())
+  expect made.summary == """
+    Wrote 2028.ics with 273 events, and 12 monthly lists.
+    2028-clashes.txt explains 6 clashes.
+    """
+
+  expect contents_of(made, "2028-clashes.txt").starts_with("""
+    St Anne's, Wick Green: 6 clashes in 2028
+
+    Wednesday 1 March 2028
+    - Midweek Eucharist at 10:00–10:40 (Weekday, line 22) is not held.
+      It's replaced by the services of Ash Wednesday (Great Day, line 33), because that ranks higher.
+
+    Sunday 19 March 2028
+    - St Joseph (Festival, line 53) is transferred to Monday 20 March 2028.
+      The day goes to Sunday in Lent (Great Day, line 28), because it ranks higher.
+    """)
+}
+
 test "a damaged file is read or refused, and never panics or hangs" (position: u16, new_byte: u8?) {
   set_time_limit(120s)
   var typed = copy example
